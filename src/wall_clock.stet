@@ -1,0 +1,14 @@
+// This machine's date and time, as the protocol counts it.
+import unix
+import ./wire { Timestamp }
+
+pub data OutOfRange {}
+
+pub OutOfRange is Shown {
+  fn text(self) -> LogLine { "this machine's clock is set before 1970" }
+}
+
+// `Clock.now` would only give microseconds.
+pub fn now() -> Timestamp {
+  Timestamp.of(Process.read_clock(:wall)) else fail OutOfRange {}
+}
