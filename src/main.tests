@@ -1,5 +1,6 @@
 // These tests run the real main on a simulated network and clock.
-import server/scenarios { checkpoint, move_clock, send_sigterm, udp_connect_to, write_bytes }
+import tasks
+import server/scenarios { checkpoint, move_clock, send_sigterm, udp_connect_to, wait, write_bytes }
 import ./wire { Packet, Timestamp }
 
 with scenarios
@@ -32,14 +33,50 @@ test "a reply has the request's timestamp and the server's times" {
   })
 }
 
-test "a datagram that isn't a request gets no reply" {
-  with_server(() => {
+test "a datagram that isn't a request gets no reply, and uses no allowance" {
+  with_server("--polls 1", () => {
     request = wire.encode(:request(7))
     expect send("a", request[..27]).is_empty()
     expect send("a", request + [0]).is_empty()
     expect send("a", "GET / HTTP/1.1\r\nHost: ab\r\n\r\n").is_empty()
     expect send("a", wire.encode(:time(1, 2, 3))).is_empty()
+    expect send("a", wire.encode(:kiss(1, 2))).is_empty()
     expect ask("a") is some(:time(..))
+  })
+}
+
+// Asks, and returns the wait in the kiss that has to come back.
+fn kissed_for(socket: Str) -> Duration {
+  some(:kiss(echo, nanoseconds)) = ask(socket, 99) else panic("no kiss")
+  expect echo == 99
+  nanoseconds.ceil_div(1000) * 1us
+}
+
+test "a client that asks too often is kissed, whatever its port, and answered after the wait" {
+  with_server("--polls 2 --window 30s", () => {
+    for _ in 0..2 { expect ask("a") is some(:time(..)) }
+    interval = kissed_for("b")
+    expect 29s < interval <= 30s
+    wait(interval)
+    expect ask("a") is some(:time(..))
+  })
+}
+
+test "setting the server's clock doesn't open the window" {
+  with_server("--polls 1 --window 30s", () => {
+    expect ask("a") is some(:time(..))
+    move_clock(each(1h, -1h))
+    expect 29s < kissed_for("a") <= 30s
+  })
+}
+
+test "sockets that ask at once share their address's allowance" {
+  with_server("--polls 2", () => {
+    replies = simulate(only: [], () => tasks.map_index(4, i => ask("socket-{i}", i)))
+    expect replies.count(reply => reply is some(:time(..))) == 2
+    for i, reply in replies {
+      expect reply is some(:time(echo, _, _) | :kiss(echo, _)) and echo == i
+    }
   })
 }
 

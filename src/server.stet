@@ -3,19 +3,26 @@ import cli
 import net
 import serving
 import tasks
+import ./clients { Capacity, Clients }
+import ./pace { Period, Policy, Polls }
 import ./wall_clock
 import ./wire
 
 pub data Options is cli.Cli {
-  listen: net.Address,  // where to receive requests
+  listen: net.Address,             // where to receive requests
+  polls: Polls = 8,                // how many times one address is sent the time in any window
+  window: Period = 64s,            // the length of that window
+  max_clients: Capacity = 65_536,  // how many addresses to keep track of
 }
 
 // Serves until SIGTERM or SIGINT.
 pub fn run(options: Options) {
+  policy = Policy { polls: options.polls, window: options.window }
+  var clients = Clients.new(policy, options.max_clients)
   _serving = serving.begin()
   socket = net.listen_udp(options.listen.host, options.listen.port)
   Console.line("listening on {options.listen}")
-  tasks.cancel_when(() => serve(socket), () => { _ = Signal.wait_for_term() })
+  tasks.cancel_when(() => serve(socket, edit clients), () => { _ = Signal.wait_for_term() })
 }
 
 data SocketFailed {}
@@ -24,12 +31,12 @@ SocketFailed is Shown {
   fn text(self) -> LogLine { "the socket failed" }
 }
 
-fn serve(socket: net.Socket) {
+fn serve(socket: net.Socket, edit clients: Clients) {
   var datagram = List<u8>()
   loop {
     datagram.clear()
     match Udp.receive(socket, edit datagram, wire.packet_size) {
-      :ok(_, sender) => answer(socket, sender, datagram)
+      :ok(_, sender) => answer(socket, edit clients, sender, datagram)
       :refused | :timed_out => {}
       :canceled => return
       :closed | :malformed => fail SocketFailed {}
@@ -37,12 +44,20 @@ fn serve(socket: net.Socket) {
   }
 }
 
-fn answer(socket: net.Socket, sender: net.Peer, datagram: [u8]) {
+fn answer(socket: net.Socket, edit clients: Clients, sender: net.Peer, datagram: [u8]) {
   received = wall_clock.now()
 
   // Two servers that answered each other's replies would never stop.
   some(:request(origin)) = wire.decode(datagram) else return
 
+  // The port is left out, or a client could get a new allowance by opening a new socket.
+  client = sender.endpoint()?.address else panic("a UDP sender has an address")
+  verdict = clients.poll(client, Clock.monotonic()) else return
+  reply: wire.Packet = match verdict {
+    :time => :time(origin, received, wall_clock.now())
+    :kiss(wait) => :kiss(origin, wait.micros() * 1000)
+  }
+
   // A reply that can't be sent is like one that the network lost: the client asks again.
-  _ = Udp.reply(socket, sender, wire.encode(:time(origin, received, wall_clock.now())))
+  _ = Udp.reply(socket, sender, wire.encode(reply))
 }

@@ -13,10 +13,13 @@ type Field = Int where it >= 0
 // Nanoseconds since the start of 1970 (UTC), which reaches into the year 2262.
 pub type Timestamp = Int where 0 <= it <= 0x7fff_ffff_ffff_ffff
 
+pub type Nanoseconds = Int where it >= 0
+
 // `origin` is always the client's transmit time, which ties a reply to its request.
 pub type Packet =
   | request(origin: Timestamp)
   | time(origin: Timestamp, received: Timestamp, transmitted: Timestamp)
+  | kiss(origin: Timestamp, wait: Nanoseconds)
 
 pub fn encode(packet: Packet) -> List<u8> {
   claim result.size == packet_size
@@ -25,6 +28,7 @@ pub fn encode(packet: Packet) -> List<u8> {
   match packet {
     :request(origin) => lay_out('Q', origin, 0, 0)
     :time(origin, received, transmitted) => lay_out('T', origin, received, transmitted)
+    :kiss(origin, wait) => lay_out('K', origin, wait, 0)
   }
 }
 
@@ -47,6 +51,7 @@ pub fn decode(bytes: [u8]) -> Packet? {
   match bytes[3] {
     'Q' if first == 0 and second == 0 => :request(origin)
     'T' => :time(origin, first, second)
+    'K' if second == 0 => :kiss(origin, first)
     else => none
   }
 }

@@ -8,6 +8,9 @@ expect encode(:request(0x0102_0304_0506_0708))
 expect encode(:time(1, 2, 0x7fff_ffff_ffff_ffff))
   == hex("54530154 0000000000000001 0000000000000002 7fffffffffffffff")
 
+expect encode(:kiss(1, 1_000_000_000))
+  == hex("5453014b 0000000000000001 000000003b9aca00 0000000000000000")
+
 test "a packet of the wrong size is refused" (packet: Packet) {
   bytes = encode(packet)
   expect decode(bytes) == packet
