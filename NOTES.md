@@ -20,3 +20,14 @@
 5. Every reply echoes my request's transmit timestamp exactly.
 6. I'm only dropped for ignoring kisses, and only for a while.
 7. The server never sends more bytes than it was sent, and never replies to a reply.
+
+## Other rules
+- A poll during a kiss's wait ignores that kiss, even if the kiss was lost or the network duplicated
+  the poll. The server can't tell those apart.
+- Ignored kisses are forgiven when a drop ends, or a whole window after the latest kiss's wait.
+- A drop never ends before the client's window opens, and polling during it doesn't extend it.
+- A kissed client keeps its place in the table for one window after its wait. If it comes back later
+  than that and the table is full, it's a newcomer like any other.
+- A newcomer to a full table looks at 16 clients for a quiet one, so it may have to ask again.
+- The table is only in memory, so a restart gives every client a fresh allowance.
+- A datagram that isn't a well-formed request gets no reply, and doesn't count as a poll.

@@ -1,4 +1,4 @@
-const one_in_ten = Policy { polls: 1, window: 10s }
+const one_in_ten = Policy { polls: 1, window: 10s, drop_after: 3, drop_for: 60s }
 
 test "each address has its own window" {
   now = Clock.monotonic()
@@ -42,4 +42,13 @@ test "a quiet client is found behind many that aren't" {
   expect clients.poll(:v4(100), now) == :time
   expect clients.poll(:v4(101), now + 10s) is none
   expect clients.poll(:v4(101), now + 10s) == :time
+}
+
+test "a dropped client isn't evicted, though its window is empty" {
+  now = Clock.monotonic()
+  var clients = Clients.new(one_in_ten, 1)
+  for _ in 0..5 { _ = clients.poll(:v4(0), now) }
+  expect clients.poll(:v4(1), now + 59s) is none
+  expect clients.poll(:v4(0), now + 59s) == :silence
+  expect clients.poll(:v4(1), now + 70s) == :time
 }

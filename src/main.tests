@@ -62,6 +62,21 @@ test "a client that asks too often is kissed, whatever its port, and answered af
   })
 }
 
+test "a client that keeps ignoring kisses hears nothing for as long as its last kiss said" {
+  with_server("--polls 1 --window 10s --drop-after 2 --drop-for 1m", () => {
+    expect ask("a") is some(:time(..))
+    for _ in 0..2 { expect kissed_for("a") <= 10s }
+    expect kissed_for("a") == 1m
+    for _ in 0..5 {
+      wait(11s)
+      expect ask("a") is none
+    }
+
+    wait(5s)
+    expect ask("a") is some(:time(..))
+  })
+}
+
 test "setting the server's clock doesn't open the window" {
   with_server("--polls 1 --window 30s", () => {
     expect ask("a") is some(:time(..))

@@ -1,4 +1,5 @@
-const two_in_ten = Policy { polls: 2, window: 10s }
+const two_in_ten = Policy { polls: 2, window: 10s, drop_after: 3, drop_for: 60s }
+const one_in_ten = Policy { ..two_in_ten, polls: 1 }
 
 // The verdicts for a new client that polls at each of these times.
 fn verdicts(policy: Policy, times: [Duration]) -> List<Verdict> {
@@ -18,7 +19,7 @@ test "polls at the same instant are each counted" {
 }
 
 test "the largest policy is counted exactly" {
-  policy = Policy { polls: 4096, window: 8784h }
+  policy = Policy { ..two_in_ten, polls: 4096, window: 8784h }
   all = verdicts(policy, List.filled_by(4097, i => i * 1s) + [8784h])
   expect all[..4096].all(verdict => verdict is :time)
   expect all[4096..] == [:kiss(8784h - 4096s), :time]
@@ -34,4 +35,41 @@ test "a client is quiet a window after its last answer, or after its kiss's wait
   expect pace.poll(two_in_ten, start + 1s) == :kiss(9s)
   expect not pace.is_quiet(two_in_ten, start + 20s - 1us)
   expect pace.is_quiet(two_in_ten, start + 20s)
+}
+
+test "a client that keeps ignoring kisses is told of its drop, which more polls don't extend" {
+  expect verdicts(one_in_ten, [0s, 1s, 2s, 3s, 4s, 5s, 30s, 64s - 1us, 64s]) == [
+    :time,
+    :kiss(9s),
+    :kiss(8s),
+    :kiss(7s),
+    :last_kiss(60s),
+    :silence,
+    :silence,
+    :silence,
+    :time,
+  ]
+}
+
+test "a client starts afresh after a drop" {
+  expect verdicts(one_in_ten, [0s, 0s, 0s, 0s, 0s, 60s, 60s, 60s, 60s, 60s])[5..]
+    == [:time, :kiss(10s), :kiss(10s), :kiss(10s), :last_kiss(60s)]
+}
+
+test "a short drop lasts until the window opens" {
+  policy = Policy { ..one_in_ten, drop_after: 1, drop_for: 1s }
+  expect verdicts(policy, [0s, 1s, 2s, 9s, 10s])
+    == [:time, :kiss(9s), :last_kiss(8s), :silence, :time]
+}
+
+test "a client that obeys every kiss is never dropped" {
+  all = verdicts(one_in_ten, List.filled_by(100, i => i / 2 * 10s))
+  expect all.chunks(2).all(pair => pair == [:time, :kiss(10s)])
+}
+
+test "ignored kisses add up across windows, until a whole window passes without one" {
+  two_ignored = [0s, 1s, 2s, 3s]
+  expect verdicts(one_in_ten, two_ignored + [19s, 20s - 1us, 21s])[4..]
+    == [:time, :kiss(9s + 1us), :last_kiss(60s)]
+  expect verdicts(one_in_ten, two_ignored + [19s, 20s, 21s])[4..] == [:time, :kiss(9s), :kiss(8s)]
 }

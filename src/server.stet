@@ -4,7 +4,7 @@ import net
 import serving
 import tasks
 import ./clients { Capacity, Clients }
-import ./pace { Period, Policy, Polls }
+import ./pace { Patience, Period, Policy, Polls }
 import ./wall_clock
 import ./wire
 
@@ -12,16 +12,18 @@ pub data Options is cli.Cli {
   listen: net.Address,             // where to receive requests
   polls: Polls = 8,                // how many times one address is sent the time in any window
   window: Period = 64s,            // the length of that window
+  drop_after: Patience = 4,        // how many ignored kisses get a client dropped
+  drop_for: Period = 5m,           // how long a dropped client gets no reply
   max_clients: Capacity = 65_536,  // how many addresses to keep track of
 }
 
 // Serves until SIGTERM or SIGINT.
 pub fn run(options: Options) {
-  policy = Policy { polls: options.polls, window: options.window }
-  var clients = Clients.new(policy, options.max_clients)
+  Options { listen, polls, window, drop_after, drop_for, max_clients } = options
+  var clients = Clients.new(Policy { polls, window, drop_after, drop_for }, max_clients)
   _serving = serving.begin()
-  socket = net.listen_udp(options.listen.host, options.listen.port)
-  Console.line("listening on {options.listen}")
+  socket = net.listen_udp(listen.host, listen.port)
+  Console.line("listening on {listen}")
   tasks.cancel_when(() => serve(socket, edit clients), () => { _ = Signal.wait_for_term() })
 }
 
@@ -55,7 +57,8 @@ fn answer(socket: net.Socket, edit clients: Clients, sender: net.Peer, datagram:
   verdict = clients.poll(client, Clock.monotonic()) else return
   reply: wire.Packet = match verdict {
     :time => :time(origin, received, wall_clock.now())
-    :kiss(wait) => :kiss(origin, wait.micros() * 1000)
+    :kiss(wait) | :last_kiss(wait) => :kiss(origin, wait.micros() * 1000)
+    :silence => return
   }
 
   // A reply that can't be sent is like one that the network lost: the client asks again.
