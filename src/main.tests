@@ -95,6 +95,28 @@ test "sockets that ask at once share their address's allowance" {
   })
 }
 
+test "the query command measures the real server, and obeys its kiss" {
+  with_server("--polls 2 --window 5s --drop-after 1", () => {
+    result = scenarios.run_command("query --server 127.0.0.1:8090")
+    expect result.stdout == "offset_ns 0\ndelay_ns 0\nmax_error_ns 0\nsamples 3\n"
+    expect result.stderr == "request 3: the server asks for a wait of 4.5s\n"
+  })
+}
+
+test "a bad option is refused" {
+  scenarios.run(main, autostart: false, () => {
+    command = each(
+      "serve --listen 127.0.0.1:8090 --polls 0",
+      "serve --listen 127.0.0.1:8090 --window 0s",
+      "serve --listen 127.0.0.1:8090 --drop-after 0",
+      "serve --listen 127.0.0.1:8090 --max-clients 0",
+      "query --server 127.0.0.1:8090 --requests 0",
+      "query --server 127.0.0.1:8090 --timeout 0s",
+    )
+    expect scenarios.run_command(command).exit_code == 2
+  })
+}
+
 test "SIGTERM stops the server at once" {
   with_server(() => {
     since = checkpoint()

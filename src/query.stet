@@ -1,0 +1,123 @@
+// The `query` command. It polls a server a few times, and reports the best sample.
+import cli
+import net
+import settings
+import tasks
+import ./sample { Exchange, Sample }
+import ./wall_clock
+import ./wire { Timestamp }
+
+type Count = Int where it >= 1
+type Pause = Duration where it >= 0s, "can't be negative"
+type Timeout = Duration where it > 0s, "has to be over 0s"
+
+pub data Options is cli.Cli {
+  server: settings.Peer,    // the server to ask
+  requests: Count = 4,      // how many requests to send
+  interval: Pause = 250ms,  // the pause between them
+  timeout: Timeout = 1s,    // how long to wait for each reply
+  max_wait: Pause = 10s,    // stop early if a kiss asks for a longer wait than this
+}
+
+// Why a request gave no sample.
+type Miss = no_reply | unreachable | contradictory | kissed(wait: Duration)
+
+Miss is Shown {
+  fn text(self) -> LogLine {
+    match self {
+      :no_reply => "the server didn't reply"
+      :unreachable => "the server couldn't be reached"
+      :contradictory => "the timestamps contradict each other"
+      :kissed(wait) => "the server asks for a wait of {wait}"
+    }
+  }
+}
+
+type Error = not_connected(reason: LogLine) | socket_failed | no_samples
+
+Error is Shown {
+  fn text(self) -> LogLine {
+    match self {
+      :not_connected(reason) => "couldn't connect: {reason}"
+      :socket_failed => "the socket failed"
+      :no_samples => "no request gave a usable sample"
+    }
+  }
+}
+
+pub fn run(options: Options) {
+  socket = connect(options.server)
+  samples = collect_samples(socket, options)
+  best = sample.best(samples) else fail Error.no_samples
+  Console.print("offset_ns {best.offset}")
+  Console.print("delay_ns {best.delay}")
+  Console.print("max_error_ns {best.max_error()}")
+  Console.print("samples {samples.size}")
+}
+
+fn connect(server: settings.Peer) -> net.Socket {
+  match Udp.connect(server.host, server.port) {
+    :ok(socket) => socket
+    :refused(reason) => fail Error.not_connected("{reason}")
+    :denied => fail Error.not_connected("it isn't allowed")
+    :too_many => fail Error.not_connected("no socket is free")
+    :timed_out => fail Error.not_connected("looking up the name took too long")
+    :canceled | :malformed => fail Error.socket_failed
+  }
+}
+
+fn collect_samples(socket: net.Socket, options: Options) -> List<Sample> {
+  var samples = List<Sample>()
+  for number in 1..=options.requests {
+    var pause = options.interval
+    samples.push(tasks.limit_waits(options.timeout, () => take_sample(socket))) catch Miss(miss) {
+      Log.line("request {number}: {miss}")
+      if miss is :kissed(wait) {
+        if wait > options.max_wait { break }
+
+        // The extra thousandth allows for this machine's clock running faster than the server's.
+        pause = max(pause, wait + wait / 1000)
+      }
+    }
+
+    if number < options.requests and tasks.sleep(pause) is not :woke { break }
+  }
+
+  samples
+}
+
+fn take_sample(socket: net.Socket) -> Sample {
+  origin = wall_clock.now()
+  match Udp.write(socket, wire.encode(:request(origin))) {
+    :sent => await_sample(socket, origin)
+    :refused => fail Miss.unreachable
+    :timed_out | :canceled => fail Miss.no_reply
+    :closed | :malformed => fail Error.socket_failed
+  }
+}
+
+// Skips whatever doesn't echo `origin`, such as a late reply to an earlier request.
+fn await_sample(socket: net.Socket, origin: Timestamp) -> Sample {
+  loop {
+    datagram = receive(socket)
+    arrived = wall_clock.now()
+    match wire.decode(datagram) {
+      some(:time(echo, received, transmitted)) if echo == origin => {
+        exchange = Exchange { origin, received, transmitted, arrived }
+        return sample.measure(exchange) else fail Miss.contradictory
+      }
+      some(:kiss(echo, wait)) if echo == origin => fail Miss.kissed(wait.ceil_div(1000) * 1us)
+      else => {}
+    }
+  }
+}
+
+fn receive(socket: net.Socket) -> List<u8> {
+  var datagram = List<u8>()
+  match Udp.receive(socket, edit datagram, wire.packet_size) {
+    :ok(_, _) => datagram
+    :refused => fail Miss.unreachable
+    :timed_out | :canceled => fail Miss.no_reply
+    :closed | :malformed => fail Error.socket_failed
+  }
+}

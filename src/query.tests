@@ -1,0 +1,126 @@
+// These tests run the command against a scripted server, on a simulated network and clock.
+import server/scenarios { CommandResult, run_command }
+import ./main
+import ./wire { Packet }
+
+with scenarios
+
+// How the server treats one request. Its clock is 5 s ahead.
+type Turn =
+  | answer(there: Duration, back: Duration)
+  | kiss(wait: Duration)
+  | ignore
+  | claim_to_hold(time: Duration)
+  | send_strays_first
+
+fn server_time() -> Timestamp { (Clock.now() + 5s).micros() * 1000 }
+
+// When a request came, and how many nanoseconds it and its reply really took. Those aren't quite
+// what was asked for, since the simulated wall clock wobbles.
+data Visit { at: MonotonicTime, there: Int = 0, back: Int = 0 }
+
+fn pause(time: Duration) -> Int {
+  start = Clock.now()
+  _ = tasks.sleep(time)
+  (Clock.now() - start).micros() * 1000
+}
+
+fn play(turn: Turn, socket: net.Socket, client: net.Peer, origin: Timestamp) -> Visit {
+  var replies = List<Packet>(), visit = Visit { at: Clock.monotonic() }
+  match turn {
+    :answer(there, back) => {
+      visit.there = pause(there)
+      replies.push(:time(origin, server_time(), server_time()))
+      visit.back = pause(back)
+    }
+    :kiss(wait) => replies.push(:kiss(origin, wait.micros() * 1000))
+    :ignore => {}
+    :claim_to_hold(time) => replies.push(:time(origin, origin, origin + time.micros() * 1000))
+    :send_strays_first => {
+      _ = Udp.reply(socket, client, "noise")
+      replies = [:time(origin - 1, 0, 0), :kiss(origin + 1, 1), :request(origin)]
+      replies.push(:time(origin, server_time(), server_time()))
+    }
+  }
+
+  for reply in replies { _ = Udp.reply(socket, client, wire.encode(reply)) }
+  visit
+}
+
+fn serve(socket: net.Socket, turns: [Turn]) -> List<Visit> {
+  var visits = List<Visit>()
+  loop {
+    var datagram = List<u8>()
+    :ok(_, client) = Udp.receive(socket, edit datagram, 100) else return visits
+    some(:request(origin)) = wire.decode(datagram) else panic("that isn't a request")
+    visits.push(play(turns[visits.size], socket, client, origin))
+  }
+}
+
+fn query(options: Str, turns: [Turn]) -> (CommandResult, List<Visit>) {
+  var outcome = (CommandResult {}, List<Visit>())
+  scenarios.run(main.main, autostart: false, () => {
+    socket = net.listen_udp("127.0.0.1", 9000)
+    outcome = tasks.all(
+      () => run_command("query --server 127.0.0.1:9000 {options}"),
+      () => tasks.limit_waits(1m, () => serve(socket, turns)),
+    )
+  })
+
+  outcome
+}
+
+const instant = Turn.answer(0s, 0s)
+
+fn exact_report(samples: Int) -> Text {
+  "offset_ns 5000000000\ndelay_ns 0\nmax_error_ns 0\nsamples {samples}\n"
+}
+
+test "the sample with the shortest delay is reported" {
+  (result, visits) =
+    query("", [:answer(300ms, 0s), :answer(30ms, 10ms), :ignore, :answer(0s, 90ms)])
+  Visit { there, back, .. } = visits[1]
+  expect result.exit_code == 0
+  expect result.stdout.lines() == [
+    "offset_ns {5_000_000_000 + (there - back) / 2}",
+    "delay_ns {there + back}",
+    "max_error_ns {(there + back) / 2}",
+    "samples 3",
+  ]
+  expect result.stderr == "request 3: the server didn't reply\n"
+}
+
+test "a sample whose delay would be negative is left out" {
+  (result, _) = query("--requests 2", [:claim_to_hold(1s), instant])
+  expect result.stdout == exact_report(1)
+  expect result.stderr == "request 1: the timestamps contradict each other\n"
+}
+
+test "a datagram that doesn't echo the request is skipped" {
+  (result, _) = query("--requests 1", [:send_strays_first])
+  expect result == CommandResult { stdout: exact_report(1) }
+}
+
+test "a late reply isn't taken for the next request's" {
+  (result, _) = query("--requests 2 --interval 0s", [:answer(0s, 1.5s), :ignore])
+  expect result.exit_code == 1 and result.stdout == ""
+}
+
+test "a kiss is obeyed" {
+  (result, visits) = query("", [instant, :kiss(10s), :kiss(1ms), instant])
+  expect visits.map(visit => visit.at - visits[0].at) == [0s, 250ms, 10_260ms, 10_510ms]
+  expect result.stdout == exact_report(2)
+}
+
+test "a kiss that asks for too long a wait ends the polling" {
+  (result, visits) = query("", [instant, :kiss(11s)])
+  expect visits.size == 2
+  expect result.exit_code == 0 and result.stdout == exact_report(1)
+  expect result.stderr == "request 2: the server asks for a wait of 11s\n"
+}
+
+test "with no sample, the command fails and prints no estimate" {
+  (result, _) = query("--requests 1", [each(:ignore, :kiss(5s), :claim_to_hold(-1us))])
+  expect result.exit_code == 1 and result.stdout == ""
+  expect result.stderr.contains("no request gave a usable sample")
+}
