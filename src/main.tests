@@ -64,6 +64,7 @@ test "a client that asks too often is kissed, whatever its port, and answered af
 
 test "a client that keeps ignoring kisses hears nothing for as long as its last kiss said" {
   with_server("--polls 1 --window 10s --drop-after 2 --drop-for 1m", () => {
+    since = checkpoint()
     expect ask("a") is some(:time(..))
     for _ in 0..2 { expect kissed_for("a") <= 10s }
     expect kissed_for("a") == 1m
@@ -74,6 +75,7 @@ test "a client that keeps ignoring kisses hears nothing for as long as its last 
 
     wait(5s)
     expect ask("a") is some(:time(..))
+    expect since.log_lines() == [`"127.0.0.1" keeps ignoring kisses, and is dropped for 60s`]
   })
 }
 

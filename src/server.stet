@@ -1,10 +1,12 @@
 // The `serve` command. One task answers the datagrams in turn, since no answer has to wait.
+import addr { Addr }
 import cli
 import net
+import rate_limit { Window, WindowLimit }
 import serving
 import tasks
 import ./clients { Capacity, Clients }
-import ./pace { Patience, Period, Policy, Polls }
+import ./pace { Patience, Period, Policy, Polls, Verdict }
 import ./wall_clock
 import ./wire
 
@@ -34,11 +36,11 @@ SocketFailed is Shown {
 }
 
 fn serve(socket: net.Socket, edit clients: Clients) {
-  var datagram = List<u8>()
+  var datagram = List<u8>(), log = EventLog {}
   loop {
     datagram.clear()
     match Udp.receive(socket, edit datagram, wire.packet_size) {
-      :ok(_, sender) => answer(socket, edit clients, sender, datagram)
+      :ok(_, sender) => answer(socket, edit clients, edit log, sender, datagram)
       :refused | :timed_out => {}
       :canceled => return
       :closed | :malformed => fail SocketFailed {}
@@ -46,7 +48,13 @@ fn serve(socket: net.Socket, edit clients: Clients) {
   }
 }
 
-fn answer(socket: net.Socket, edit clients: Clients, sender: net.Peer, datagram: [u8]) {
+fn answer(
+  socket: net.Socket,
+  edit clients: Clients,
+  edit log: EventLog,
+  sender: net.Peer,
+  datagram: [u8],
+) {
   received = wall_clock.now()
 
   // Two servers that answered each other's replies would never stop.
@@ -54,8 +62,10 @@ fn answer(socket: net.Socket, edit clients: Clients, sender: net.Peer, datagram:
 
   // The port is left out, or a client could get a new allowance by opening a new socket.
   client = sender.endpoint()?.address else panic("a UDP sender has an address")
-  verdict = clients.poll(client, Clock.monotonic()) else return
-  reply: wire.Packet = match verdict {
+  now = Clock.monotonic()
+  verdict = clients.poll(client, now)
+  log.report(client, verdict, now)
+  reply: wire.Packet = match (verdict else return) {
     :time => :time(origin, received, wall_clock.now())
     :kiss(wait) | :last_kiss(wait) => :kiss(origin, wait.micros() * 1000)
     :silence => return
@@ -63,4 +73,20 @@ fn answer(socket: net.Socket, edit clients: Clients, sender: net.Peer, datagram:
 
   // A reply that can't be sent is like one that the network lost: the client asks again.
   _ = Udp.reply(socket, sender, wire.encode(reply))
+}
+
+// Senders can be forged, so without a limit anyone could fill the operator's disk with lines.
+const log_limit = WindowLimit { n: 20, per: 1m }
+
+type EventLog { drops: Window = Window.new(), refusals: Window = Window.new() }
+
+// Tells the operator why a client is getting no replies.
+fn EventLog.report(edit self, client: Addr, verdict: Verdict?, now: MonotonicTime) {
+  if verdict is some(:last_kiss(wait)) and @drops.try_take(log_limit, now) is :allowed {
+    Log.line("{client} keeps ignoring kisses, and is dropped for {wait}")
+  }
+
+  if verdict is none and @refusals.try_take(log_limit, now) is :allowed {
+    Log.line("no room for {client}: the table is full of active clients (see --max-clients)")
+  }
 }
