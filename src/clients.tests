@@ -52,3 +52,71 @@ test "a dropped client isn't evicted, though its window is empty" {
   expect clients.poll(:v4(0), now + 59s) == :silence
   expect clients.poll(:v4(1), now + 70s) == :time
 }
+
+// A plain version of the rules for one client, which remembers every answer and is never evicted.
+// Its times count from the start of the test.
+type Model { answers: List<Duration> = [], come_back_at: Duration? = none, ignored: Int = 0 }
+
+fn Model.poll(edit self, policy: Policy, now: Duration) -> Verdict {
+  if @come_back_at is some(due) {
+    is_dropped = @ignored == policy.drop_after
+    if now < due {
+      if is_dropped { return :silence }
+      @ignored += 1
+      if @ignored < policy.drop_after { return :kiss(due - now) }
+      wait = max(due - now, policy.drop_for)
+      @come_back_at = now + wait
+      return :last_kiss(wait)
+    }
+
+    if is_dropped or now - due >= policy.window { @ignored = 0 }
+  }
+
+  recent = @answers.filter(at => now - at < policy.window)
+  if recent.size < policy.polls {
+    @answers.push(now)
+    return :time
+  }
+
+  @come_back_at = recent[0] + policy.window
+  :kiss(recent[0] + policy.window - now)
+}
+
+fn Model.is_owed_a_place(self, policy: Policy, now: Duration) -> Bool {
+  @answers.any(at => now - at < policy.window)
+    or @come_back_at is some(due) and now < due + policy.window
+}
+
+// Small numbers make ties, and clients that get in each other's way.
+type Few = Int where 1 <= it <= 3
+type Gap = Int where 0 <= it <= 7
+data Burst { after_seconds: Gap, client: Few, polls: Few }
+
+test "the table agrees with a model that never forgets" (
+  polls: Few,
+  drop_after: Few,
+  drop_for: Few,
+  capacity: Few,
+  bursts: List<Burst>,
+) {
+  policy = Policy { polls, window: 4s, drop_after, drop_for: drop_for * 3s }
+  start = Clock.monotonic()
+  var clients = Clients.new(policy, capacity), models = Map<Int, Model>(), now = 0s
+  for burst in bursts {
+    now += burst.after_seconds * 1s
+    for _ in 0..burst.polls {
+      rivals = models.count((other, model) => {
+        other != burst.client and model.is_owed_a_place(policy, now)
+      })
+
+      verdict = clients.poll(:v4(u32(burst.client)), start + now)
+      if rivals == capacity {
+        expect verdict is none
+      } else {
+        expect verdict == models.get_or_insert(burst.client, Model {}).poll(policy, now)
+      }
+
+      expect clients.paces.size() <= capacity
+    }
+  }
+}

@@ -1,3 +1,6 @@
+import fake_net { Network }
+import unix { FakeProcess }
+
 const someone = Addr.v4(0x0a00_0001)
 
 test "a flood of events is logged only up to the limit, and doesn't hide the other kind" {
@@ -9,4 +12,76 @@ test "a flood of events is logged only up to the limit, and doesn't hide the oth
   expect Log.line.calls.size == 40
   log.report(someone, none, now + 1m)
   expect Log.line.calls.size == 41
+}
+
+// Clients at addresses of their own, which a scenario can't give them.
+const policy = Policy { polls: 2, window: 10s, drop_after: 3, drop_for: 30s }
+
+// What a client heard, and when. Silence is none.
+data Heard { at: MonotonicTime, reply: wire.Packet? }
+
+// Polls for two minutes, pausing for as long as `pause_after` says after each reply.
+fn run_client(address: Str, pause_after: fn(wire.Packet?) -> Duration) -> List<Heard> {
+  fake_net.at(address)
+  :ok(socket) = Udp.connect("127.0.0.1", 123) else panic("no socket")
+  end = Clock.monotonic() + 2m
+  var heard = List<Heard>()
+  while Clock.monotonic() < end {
+    origin = Int(heard.size)
+    _ = Udp.write(socket, wire.encode(:request(origin)))
+    var datagram = List<u8>()
+    _ = tasks.limit_waits(100ms, () => Udp.receive(socket, edit datagram, 100))
+    reply = wire.decode(datagram)
+    if reply is some(:time(echo, _, _) | :kiss(echo, _)) { expect echo == origin }
+    heard.push(Heard { at: Clock.monotonic(), reply })
+    _ = tasks.sleep(pause_after(reply))
+  }
+
+  heard
+}
+
+fn obey(reply: wire.Packet?) -> Duration {
+  if reply is some(:kiss(_, wait)) { wait.ceil_div(1000) * 1us } else { 0s }
+}
+
+fn answer_times(heard: [Heard]) -> List<MonotonicTime> {
+  heard.filter(each => each.reply is some(:time(..))).map(each => each.at)
+}
+
+// Runs the server with room for three clients.
+fn beside_server<R: Owned>(work: fn() -> R) -> R {
+  socket = net.listen_udp("127.0.0.1", 123)
+  tasks.cancel_when(work, () => {
+    var clients = Clients.new(policy, 3)
+    serve(socket, edit clients) catch e { panic("{e}") }
+  })
+}
+
+test "misbehaving clients and a flood of forged senders don't disturb the others"
+    with fake_net, Process = FakeProcess {} {
+  Network.set_faults(fake_net.no_faults)
+  (polite, eager, rude, _) = beside_server(
+    () => tasks.all(
+      () => run_client("10.0.0.1", _ => 5s),
+      () => run_client("10.0.0.2", obey),
+      () => run_client("10.0.0.3", _ => 500ms),
+      () => for n in 0..100 {
+        _ = tasks.sleep(1s)
+        fake_net.at("10.1.0.{n}")
+        :ok(socket) = Udp.connect("127.0.0.1", 123) else panic("no socket")
+        _ = Udp.write(socket, wire.encode(:request(0)))
+      },
+    )
+  )
+
+  expect polite.size == 24 and answer_times(polite).size == 24
+  expect answer_times(eager).size == 24 and eager.all(each => each.reply is not none)
+
+  // Each round is two answers, four kisses and 30 s of silence.
+  expect answer_times(rude).size == 8
+  expect rude.count(each => each.reply is some(:kiss(..))) == 16
+  for heard in [polite, eager, rude] {
+    times = answer_times(heard)
+    for i in 2..times.size { expect times[i] - times[i - 2] >= 10s }
+  }
 }
