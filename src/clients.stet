@@ -1,7 +1,9 @@
 // A bounded table of the clients that have polled lately.
 import addr { Addr }
 import lru { Lru }
-import ./pace { Pace, Policy, Verdict }
+import rate_limit { micros_of }
+import ./history { Event, history_of }
+import ./pace { Pace, Policy, Verdict, end_of_time }
 
 // How many clients one newcomer may look through for a quiet one. This bounds the work that a
 // datagram can cause, and the next newcomer carries on from there.
@@ -9,31 +11,135 @@ const max_eviction_tries = 16
 
 pub type Capacity = Int where it >= 1
 
-pub type Clients { pub readonly policy: Policy, paces: Lru<Addr, Pace> }
+pub type Clients {
+  pub readonly policy: Policy,
+  paces: Lru<Addr, Pace>,
+  latest_poll: MonotonicTime = MonotonicTime.distant_past(),
+  events: ProofOnly<List<Event>> = proof_only([]),
+}
+  claim lru.is_well_formed(@paces) and lru.is_within_limits(@paces) and @paces.max_weight == 0
+  claim every entry in @paces.entries { lru.never_expires(entry) }
+  claim every client: Addr { is_tracked(client, @paces, @events, @policy, @latest_poll) }
+
+// Whether the table has a true summary of the client's history, or else has no need of one.
+spec fn is_tracked(
+  client: Addr,
+  paces: Lru<Addr, Pace>,
+  events: [Event],
+  policy: Policy,
+  now: MonotonicTime,
+) -> Bool {
+  match lru.value_of(paces, client) {
+    some(pace) => pace.sums_up(history_of(events, client), policy, micros_of(now))
+    none => history_of(events, client).has_lapsed(policy, micros_of(now))
+  }
+}
 
 pub fn Clients.new(policy: Policy, capacity: Capacity) -> Clients {
+  claim result.policy == policy and result.paces.max_entries == capacity
+
   Clients { policy, paces: Lru.new(max_entries: capacity, max_weight: 0) }
 }
 
 // Returns none if the client is new and there's no room for it.
 pub fn Clients.poll(edit self, client: Addr, now: MonotonicTime) -> Verdict? {
+  require @latest_poll <= now <= end_of_time
+  spec past = history_of(old @events, client)
+  claim match result {
+    some(verdict) => past.is_fair(verdict, @policy, micros_of(now))
+      and @events == old @events + [Event { client, verdict, at: now }]
+    none => past.has_lapsed(@policy, micros_of(now))
+      and @paces.size() == @paces.max_entries
+      and @events == old @events
+  }
+
+  claim @policy == old @policy and @paces.max_entries == old @paces.max_entries
+
+  @latest_poll = now
+  proof lru.index_of_key_is_valid(@paces, client)
   if @paces.peek_index(client) is none {
-    if not @make_room(now) { return none }
-    _ = @paces.put(client, Pace.new(), weight: 0)
+    if not @make_room() { return none }
+    proof lru.index_of_key_is_valid(@paces, client)
+    @add(client)
   }
 
   index = @paces.find_index(client) else panic("the client has an entry")
-  @paces.value(index).poll(@policy, now)
+  spec before = @paces
+  verdict = @paces.value(index).poll(@policy, now)
+  @events = proof_only(@events + [Event { client, verdict, at: now }])
+  prove every other: Addr { is_tracked(other, @paces, @events, @policy, now) } by {
+    lru.value_of_after_update(@paces, before, index, other)
+  }
+
+  proof lru.value_of_after_update(@paces, before, index, client)
+
+  verdict
+}
+
+fn Clients.add(edit self, client: Addr) {
+  proved require lru.has_room_for(@paces, client, 0)
+  claim identical(self, Clients { ..old self, paces: @paces })
+  claim @paces.max_entries == old @paces.max_entries and lru.value_of(@paces, client) is not none
+
+  spec before = @paces
+  pace = Pace.new()
+  spec added = pace
+  _ = @paces.put(client, pace, weight: 0)
+  prove every other: Addr { is_tracked(other, @paces, @events, @policy, @latest_poll) } by {
+    lru.value_of_after_add(@paces, before, client, added, none, other)
+  }
 }
 
 // Left to itself, the Lru would evict a client whose polls still count, and so give it a fresh
 // allowance. The least recently heard needn't be quiet either, since it may be sitting out a kiss.
-fn Clients.make_room(edit self, now: MonotonicTime) -> Bool {
+fn Clients.make_room(edit self) -> Bool {
+  require @latest_poll <= end_of_time
+  claim identical(self, Clients { ..old self, paces: @paces })
+  claim @paces.max_entries == old @paces.max_entries
+  claim result == (@paces.size() < @paces.max_entries)
+  claim every client: Addr {
+    if lru.value_of(old @paces, client) is none { lru.value_of(@paces, client) is none }
+  }
+
   if @paces.size() < @paces.max_entries { return true }
   for _ in 0..max_eviction_tries {
-    (client, pace) = @paces.pop_oldest() else panic("a full table isn't empty")
-    if pace.is_quiet(@policy, now) { return true }
-    _ = @paces.put(client, pace, weight: 0)
+    if @evict_oldest_if_quiet() { return true }
+  }
+
+  false
+}
+
+// If that client isn't quiet, it goes to the back of the line.
+fn Clients.evict_oldest_if_quiet(edit self) -> Bool {
+  require @latest_poll <= end_of_time
+  proved require @paces.size() == @paces.max_entries
+  claim identical(self, Clients { ..old self, paces: @paces })
+  claim @paces.max_entries == old @paces.max_entries
+  claim result == (@paces.size() < @paces.max_entries)
+  claim every client: Addr {
+    if lru.value_of(old @paces, client) is none { lru.value_of(@paces, client) is none }
+  }
+
+  spec full = @paces
+  (client, pace) = @paces.pop_oldest() else panic("a full table isn't empty")
+  spec rest = @paces
+  spec popped = pace
+  prove every other: Addr {
+    identical(
+      lru.value_of(rest, other),
+      if other == client { none } else { lru.value_of(full, other) },
+    )
+  } by {
+    lru.value_of_after_remove(rest, full, client, other)
+  }
+
+  if pace.is_quiet(@policy, @latest_poll) { return true }
+
+  _ = @paces.put(client, pace, weight: 0)
+  prove every other: Addr {
+    identical(lru.value_of(@paces, other), lru.value_of(full, other))
+  } by {
+    lru.value_of_after_add(@paces, rest, client, popped, none, other)
   }
 
   false

@@ -1,9 +1,13 @@
 // Decides how to answer one client, by how often it has been asking.
-import rate_limit { Window, WindowLimit }
+import rate_limit { Window, WindowLimit, micros_of }
+import ./history { History }
 
 // These are the most that a Window can count exactly.
 pub type Polls = Int where 1 <= it <= 4096
 pub type Period = Duration where 0s < it <= 8784h, "has to be over 0s, and at most 366 days"
+
+// About 9,000 years on the monotonic clock, which is as far as a Window's waits are exact.
+pub const end_of_time = MonotonicTime.distant_future() - (1 << 58) * 1us
 
 pub type Patience = Int where it >= 1
 
@@ -25,12 +29,73 @@ pub type Pace {
   ignored_kisses: Int = 0,
 }
 
-pub fn Pace.new() -> Pace { Pace {} }
+// Whether this is a true summary, at `now`, of a client with that history.
+pub spec fn Pace.sums_up(self, history: History, policy: Policy, now: Int) -> Bool {
+  ends = micros_of(@wait_ends)
+  @answers.is_well_formed(policy.limit())
+    and @answers.last_seen_micros() <= now
+    and ends <= now + max(policy.window, policy.drop_for).micros()
+    and (every later: Int {
+      if later >= now {
+        @answers.used_at(policy.limit(), later) == history.answers_in_window(policy, later)
+      }
+    })
+    and match history.due {
+      none => ends <= now
+      some(due) => (ends == due or ends <= now and due + policy.window.micros() <= now)
+        and every later: Int {
+          if later >= max(now, due) { history.answers_in_window(policy, later) < policy.polls }
+        }
+    }
+}
+
+pub fn Pace.new() -> Pace {
+  claim every history: History, policy: Policy, now: MonotonicTime {
+    if history.has_lapsed(policy, micros_of(now)) {
+      result.sums_up(history, policy, micros_of(now))
+    }
+  }
+
+  Pace {}
+}
 
 pub fn Pace.poll(edit self, policy: Policy, now: MonotonicTime) -> Verdict {
+  require now <= end_of_time
+  spec at = micros_of(now)
+  claim every history: History {
+    if (old self).sums_up(history, policy, at) {
+      history.is_fair(result, policy, at) and @sums_up(history.after(result, at), policy, at)
+    }
+  }
+
   if now < @wait_ends { return @poll_too_soon(policy, now) }
   if @has_been_dropped(policy) or @is_forgiven(policy, now) { @ignored_kisses = 0 }
-  match @answers.try_take(policy.limit(), now) {
+  spec before = @answers
+  spec limit = policy.limit()
+  decision = @answers.try_take(policy.limit(), now)
+  proof rate_limit.take_keeps_well_formed(before, @answers, limit, now, 1)
+  prove every later: Int {
+    if before.is_well_formed(limit) and before.last_seen_micros() <= at <= later {
+      @answers.used_at(limit, later)
+        == before.used_at(limit, later)
+          + if decision is :allowed and later - at < policy.window.micros() { 1 } else { 0 }
+    }
+  } by {
+    rate_limit.take_counts_once(before, @answers, limit, now, 1, later)
+  }
+
+  prove every later: Int {
+    if before.is_well_formed(limit)
+        and before.last_seen_micros() <= at
+        and decision is :wait(wait) {
+      0s < wait <= policy.window
+        and if later >= at + wait.micros() { before.used_at(limit, later) < policy.polls }
+    }
+  } by {
+    rate_limit.wait_is_shortest(before, limit, now, 1, later)
+  }
+
+  match decision {
     :allowed => :time
     :wait(wait) => {
       @wait_ends = now + wait
@@ -59,5 +124,20 @@ fn Pace.is_forgiven(self, policy: Policy, now: MonotonicTime) -> Bool {
 // Whether the client would be treated just like a new one, and so can be forgotten. One that was
 // kissed thus keeps its place for a window after its wait, and won't find the table full.
 pub fn Pace.is_quiet(self, policy: Policy, now: MonotonicTime) -> Bool {
+  require now <= end_of_time
+  claim every history: History {
+    if result and @sums_up(history, policy, micros_of(now)) {
+      history.has_lapsed(policy, micros_of(now))
+    }
+  }
+
+  prove every later: Int {
+    if later >= micros_of(now) and @answers.is_idle_at(policy.limit(), micros_of(now)) {
+      @answers.used_at(policy.limit(), later) == 0
+    }
+  } by {
+    rate_limit.idle_stays_idle(@answers, policy.limit(), micros_of(now), later)
+  }
+
   @answers.is_idle(policy.limit(), now) and @is_forgiven(policy, now)
 }

@@ -1,0 +1,55 @@
+// The rules for answering a client, in terms of everything that it has ever been sent. This is only
+// for proofs, so the server doesn't keep it. Times are microseconds on the monotonic clock.
+import addr { Addr }
+import rate_limit { micros_of }
+import ./pace { Policy, Verdict }
+
+// `answers` has each time that the client was sent the time. If it has been kissed since the last
+// of those, `due` is when the latest kiss told it to come back.
+pub spec data History { answers: List<Int>, due: Int? }
+
+pub spec fn History.after(self, verdict: Verdict, now: Int) -> History {
+  match verdict {
+    :time => History { answers: @answers + [now], due: none }
+    :kiss(wait) | :last_kiss(wait) => History { answers: @answers, due: now + wait.micros() }
+    :silence => self
+  }
+}
+
+pub spec fn History.answers_in_window(self, policy: Policy, now: Int) -> Int {
+  @answers.count(at => now - at < policy.window.micros())
+}
+
+pub spec fn History.is_told_to_wait(self, now: Int) -> Bool { @due is some(due) and now < due }
+
+pub spec fn History.is_fair(self, verdict: Verdict, policy: Policy, now: Int) -> Bool {
+  has_allowance = @answers_in_window(policy, now) < policy.polls
+
+  // The time is sent exactly when the window has room, and no kiss is being ignored.
+  (verdict is :time) == (has_allowance and not @is_told_to_wait(now))
+    // A client that has waited as long as its latest kiss said is sent the time.
+    and (if @due is some(due) and due <= now { verdict is :time })
+    // Only a client that's ignoring a kiss is dropped.
+    and (if verdict is :last_kiss(_) | :silence { @is_told_to_wait(now) })
+    // No wait is longer than the operator chose.
+    and if verdict is :kiss(wait) | :last_kiss(wait) {
+      0s < wait <= max(policy.window, policy.drop_for)
+    }
+}
+
+// Whether a full table may turn this client away: none of its answers still count, and any kiss's
+// wait ended at least a window ago.
+pub spec fn History.has_lapsed(self, policy: Policy, now: Int) -> Bool {
+  (every later: Int {
+    if later >= now { @answers_in_window(policy, later) == 0 }
+  }) and if @due is some(due) { due + policy.window.micros() <= now }
+}
+
+pub data Event { client: Addr, verdict: Verdict, at: MonotonicTime }
+
+// One client's part of everything that the server has done.
+pub spec fn history_of(events: [Event], client: Addr) -> History {
+  last = events.last() else return History { answers: [], due: none }
+  before = history_of(events[..events.size - 1], client)
+  if last.client == client { before.after(last.verdict, micros_of(last.at)) } else { before }
+}
