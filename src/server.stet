@@ -21,6 +21,8 @@ pub data Options is cli.Cli {
 
 // Serves until SIGTERM or SIGINT.
 pub fn run(options: Options) {
+  claim never uses Udp except [net.listen_udp, Udp.receive, answer]
+
   Options { listen, polls, window, drop_after, drop_for, max_clients } = options
   var clients = Clients.new(Policy { polls, window, drop_after, drop_for }, max_clients)
   _serving = serving.begin()
@@ -55,6 +57,29 @@ fn answer(
   sender: net.Peer,
   datagram: [u8],
 ) {
+  // A request gets one reply at most, which is no larger and echoes its timestamp.
+  claim Udp.reply.calls.size <= 1
+  claim before Udp.reply(_, to, bytes) {
+    to == sender
+      and bytes.size == datagram.size
+      and wire.decode(datagram) is some(:request(sent))
+      and wire.decode(bytes) is some(:time(echo, _, _) | :kiss(echo, _))
+      and echo == sent
+  }
+
+  // What's sent is what the table decided for the sender's address, and none of that is held back.
+  claim before Udp.reply(_, _, bytes) {
+    last Clients.poll(_, polled, _) returned decided
+      and polled == sender.endpoint()?.address
+      and carries(wire.decode(bytes), decided)
+  }
+
+  claim if succeeds {
+    after Clients.poll(_, _, _) returned some(:time | :kiss(_) | :last_kiss(_)) { Udp.reply called }
+  }
+
+  claim if succeeds and wire.decode(datagram) is some(:request(_)) { Clients.poll.calls.size == 1 }
+
   received = wall_clock.now()
 
   // Two servers that answered each other's replies would never stop.
@@ -73,6 +98,15 @@ fn answer(
 
   // A reply that can't be sent is like one that the network lost: the client asks again.
   _ = Udp.reply(socket, sender, wire.encode(reply))
+}
+
+spec fn carries(packet: wire.Packet?, verdict: Verdict?) -> Bool {
+  match verdict {
+    some(:time) => packet is some(:time(..))
+    some(:kiss(wait) | :last_kiss(wait)) =>
+      packet is some(:kiss(_, named)) and named == wait.micros() * 1000
+    some(:silence) | none => false
+  }
 }
 
 // Senders can be forged, so without a limit anyone could fill the operator's disk with lines.
