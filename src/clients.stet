@@ -56,10 +56,8 @@ pub fn Clients.poll(edit self, client: Addr, now: MonotonicTime) -> Verdict? {
   claim @policy == old @policy and @paces.max_entries == old @paces.max_entries
 
   @latest_poll = now
-  proof lru.index_of_key_is_valid(@paces, client)
   if @paces.peek_index(client) is none {
     if not @make_room() { return none }
-    proof lru.index_of_key_is_valid(@paces, client)
     @add(client)
   }
 
