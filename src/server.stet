@@ -65,6 +65,7 @@ fn answer(
       and wire.decode(datagram) is some(:request(sent))
       and wire.decode(bytes) is some(:time(echo, _, _) | :kiss(echo, _))
       and echo == sent
+      and bytes.be64(4) == datagram.be64(4)
   }
 
   // What's sent is what the table decided for the sender's address, and none of that is held back.
