@@ -4,8 +4,12 @@
 - **What is a kiss's interval?** SPEC.md calls it both "the minimum poll interval" and "the minimum
   interval it must wait". We send the time left until this client will be answered, since the
   operator's average interval could be shorter than that wait.
+- **How can a kiss be long enough, if the client may yet be dropped?** A kiss gives the wait for a
+  client that obeys it. A drop begins with a last kiss that names its whole length, so the latest
+  kiss is always true, though an earlier one that was ignored may not be.
 - **What is one client?** We take it to be one IP address, whatever the port. Otherwise a new socket
-  would get a new allowance. Machines behind one NAT therefore share an allowance.
+  would get a new allowance. Machines behind one NAT therefore share an allowance, and a machine
+  with several addresses has several.
 - **Does each client have its own limit?** Each has its own window, but the operator sets one size
   for all of them.
 - **What happens when the table is full and nobody in it is quiet?** Forgetting a client would give
@@ -16,7 +20,7 @@
 1. My offset and delay are right to the nanosecond, for any timestamps in the protocol's range.
 2. I'm never shown a negative delay.
 3. No client is sent the time more often than its poll window allows.
-4. If I wait as long as my latest kiss said, I'm sent the time.
+4. If I come back when my latest kiss told me to, I'm sent the time.
 5. Every reply echoes my request's transmit timestamp exactly.
 6. I'm only dropped for ignoring kisses, and only for a while.
 7. The server never sends more bytes than it was sent, and never replies to a reply.
