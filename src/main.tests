@@ -1,4 +1,5 @@
 // These tests run the real main on a simulated network and clock.
+import net
 import tasks
 import server/scenarios { checkpoint, move_clock, send_sigterm, udp_connect_to, wait, write_bytes }
 import ./wire { Packet, Timestamp }
@@ -6,7 +7,7 @@ import ./wire { Packet, Timestamp }
 with scenarios
 
 fn with_server(options: Str = "", scenario: fn()) {
-  arguments = "serve --listen 127.0.0.1:8090 {options}"
+  arguments = "serve --listen :8090 {options}"
   scenarios.run(main, settings: arguments.words().list(), scenario)
 }
 
@@ -79,6 +80,62 @@ test "a client that keeps ignoring kisses hears nothing for as long as its last 
   })
 }
 
+test "by default a client has 8 polls in 64 s, and is dropped for 5 minutes after 4 ignored kisses" {
+  with_server(() => {
+    first_asked = Clock.monotonic()
+    for _ in 0..8 { expect ask("a") is some(:time(..)) }
+    for _ in 0..4 {
+      time_left = first_asked + 64s - Clock.monotonic()
+      expect kissed_for("a") == time_left
+    }
+
+    expect kissed_for("a") == 5m
+    expect ask("a") is none
+  })
+}
+
+// Like `ask`, from the named machine, which has an address of its own.
+fn ask_from(machine: Str) -> Packet? {
+  server = net.any_host(scenarios.main_host().address())
+  scenarios.host(machine).run_function(() => {
+    :ok(socket) = Udp.connect(server, 8090) else panic("no socket")
+    _ = Udp.write(socket, wire.encode(:request(7)))
+    var reply = List<u8>()
+    _ = tasks.limit_waits(100ms, () => Udp.receive(socket, edit reply, 100))
+    if reply.is_empty() { return none }
+    wire.decode(reply) else panic("the reply is malformed")
+  })
+}
+
+test "the table holds exactly --max-clients, and has room again once they're quiet" {
+  max_clients = each(1, 3)
+  with_server("--polls 1 --window 30s --max-clients {max_clients}", () => {
+    since = checkpoint()
+    for n in 0..max_clients { expect ask_from("member-{n}") is some(:time(..)) }
+    expect ask_from("newcomer") is none
+    address = scenarios.host("newcomer").address()
+    expect since.log_lines()
+      == ["no room for {address}: the table is full of active clients (see --max-clients)"]
+
+    wait(30s)
+    expect ask_from("newcomer") is some(:time(..))
+  })
+}
+
+test "a full table is logged 20 times in a minute, however often it turns a client away" {
+  with_server("--window 1h --max-clients 1", () => {
+    expect ask_from("member") is some(:time(..))
+    since = checkpoint()
+    for _ in 0..30 { expect ask_from("newcomer") is none }
+    wait(55s)
+    expect ask_from("newcomer") is none
+    expect since.log_lines().size == 20
+    wait(2s)
+    expect ask_from("newcomer") is none
+    expect since.log_lines().size == 21
+  })
+}
+
 test "setting the server's clock doesn't open the window" {
   with_server("--polls 1 --window 30s", () => {
     expect ask("a") is some(:time(..))
@@ -110,6 +167,10 @@ test "a bad option is refused" {
     command = each(
       "serve --listen 127.0.0.1:8090 --polls 0",
       "serve --listen 127.0.0.1:8090 --window 0s",
+      "serve --listen 127.0.0.1:8090 --polls 4097",
+      "serve --listen 127.0.0.1:8090 --window 8785h",
+      "serve --listen 127.0.0.1:8090 --drop-for 0s",
+      "serve --listen 127.0.0.1:8090 --drop-for 8785h",
       "serve --listen 127.0.0.1:8090 --drop-after 0",
       "serve --listen 127.0.0.1:8090 --max-clients 0",
       "query --server 127.0.0.1:8090 --requests 0",

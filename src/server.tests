@@ -14,7 +14,7 @@ test "a flood of events is logged only up to the limit, and doesn't hide the oth
   expect Log.line.calls.size == 41
 }
 
-// Clients at addresses of their own, which a scenario can't give them.
+// Many clients at once, each at an address of its own.
 const policy = Policy { polls: 2, window: 10s, drop_after: 3, drop_for: 30s }
 
 // What a client heard, and when. Silence is none.
