@@ -36,10 +36,15 @@ spec fn is_tracked(
 }
 
 pub fn Clients.new(policy: Policy, capacity: Capacity) -> Clients {
-  claim result.policy == policy and result.paces.max_entries == capacity
+  claim result.policy == policy and result.capacity() == capacity and result.verdicts() == []
 
   Clients { policy, paces: Lru.new(max_entries: capacity, max_weight: 0) }
 }
+
+pub spec fn Clients.capacity(self) -> Int { @paces.max_entries }
+
+// Every verdict that this table has given, in order.
+pub spec fn Clients.verdicts(self) -> [Event] { @events }
 
 // Returns none if the client is new and there's no room for it.
 pub fn Clients.poll(edit self, client: Addr, now: MonotonicTime) -> Verdict? {

@@ -1,5 +1,6 @@
 // A time server, and a command that asks one how far off this machine's clock is.
 import cli
+import ./clients { Clients }
 import ./query
 import ./server
 
@@ -9,6 +10,26 @@ type Command =
   | query(query.Options)   // ask a server how far off this machine's clock is
 
 Command is cli.Cli
+
+// The table's claims are about the verdicts that it remembers giving. So the server has to keep one
+// table for its whole run, or a client could get a fresh allowance.
+claim before Clients.poll(table, _, _) {
+  if Clients.poll called {
+    last Clients.poll(previous, _, _) returned _ and table.verdicts() == previous.verdicts()
+  } else {
+    table.verdicts() == []
+  }
+}
+
+// That table has the limits that the operator asked for.
+claim before Clients.poll(table, _, _) {
+  last cli.read<Command> returned :serve(options)
+    and table.capacity() == options.max_clients
+    and table.policy.polls == options.polls
+    and table.policy.window == options.window
+    and table.policy.drop_after == options.drop_after
+    and table.policy.drop_for == options.drop_for
+}
 
 // The exit code is 2 for a bad option, and 1 for any other failure.
 pub fn main() {

@@ -38,6 +38,17 @@ SocketFailed is Shown {
 }
 
 fn serve(socket: net.Socket, edit clients: Clients) {
+  // Each datagram is answered once, just as it arrived, before the next is received.
+  claim before answer(_, _, _, sender, datagram) {
+    last Udp.receive(_, into, _) returned :ok(_, from) and from == sender and into == datagram
+  }
+
+  claim before Udp.receive(_, into, max_bytes) {
+    into.is_empty()
+      and max_bytes >= wire.packet_size
+      and answer.calls.size == Udp.receive.calls.count(call => call.result is some(:ok(..)))
+  }
+
   var datagram = List<u8>(), log = EventLog {}
   loop {
     datagram.clear()
@@ -58,6 +69,7 @@ fn answer(
   datagram: [u8],
 ) {
   // A request gets one reply at most, which is no larger and echoes its timestamp.
+  claim never uses Udp except [Udp.reply]
   claim Udp.reply.calls.size <= 1
   claim before Udp.reply(_, to, bytes) {
     to == sender

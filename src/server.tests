@@ -85,3 +85,33 @@ test "misbehaving clients and a flood of forged senders don't disturb the others
     for i in 2..times.size { expect times[i] - times[i - 2] >= 10s }
   }
 }
+
+// Has the server answer one request that's already waiting, and returns the reply.
+fn serve_one_request(socket: net.Socket, edit clients: Clients) -> wire.Packet? {
+  :ok(client) = Udp.connect("127.0.0.1", 123) else panic("no socket")
+  _ = Udp.write(client, wire.encode(:request(7)))
+  tasks.limit_waits(1s, () => serve(socket, edit clients))
+  var reply = List<u8>()
+  _ = tasks.limit_waits(1s, () => Udp.receive(client, edit reply, 100))
+  wire.decode(reply)
+}
+
+test "a receive that brings nothing doesn't stop the server, or give anyone a fresh allowance"
+    with fake_net, Process = FakeProcess {} {
+  Network.set_faults(fake_net.no_faults)
+  socket = net.listen_udp("127.0.0.1", 123)
+  var clients = Clients.new(policy, 3)
+  for _ in 0..2 {
+    expect serve_one_request(socket, edit clients) is some(:time(..))
+  }
+
+  Udp.receive.answer_next(each(:refused, :timed_out))
+  expect serve_one_request(socket, edit clients) is some(:kiss(..))
+}
+
+test "a broken socket stops the server" with fake_net, Process = FakeProcess {} {
+  socket = net.listen_udp("127.0.0.1", 123)
+  var clients = Clients.new(policy, 3)
+  Udp.receive.answer_next(each(:closed, :malformed))
+  expect serve(socket, edit clients) fails SocketFailed {}
+}
