@@ -35,6 +35,7 @@
 - A newcomer to a full table looks at 16 clients for a quiet one, so it may have to ask again.
 - The table is only in memory, so a restart gives every client a fresh allowance.
 - A datagram that isn't a well-formed request gets no reply, and doesn't count as a poll.
+- Either command stops with an error if it reads a clock that's set before 1970.
 - A sample whose timestamps contradict each other is left out, and not reported with a delay of 0.
 - `query` counts a kissed or unanswered request as one of its `--requests`, and doesn't repeat it.
 - After a kiss, `query` waits a thousandth longer than it was told, in case its clock runs fast.

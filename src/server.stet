@@ -93,6 +93,18 @@ fn answer(
 
   claim if succeeds and wire.decode(datagram) is some(:request(_)) { Clients.poll.calls.size == 1 }
 
+  // The window is counted by the monotonic clock, as read for this request.
+  claim before Clients.poll(_, _, now) { last Clock.monotonic returned reading and now == reading }
+
+  // The receive time is read before the table is asked, and the transmit time after that. So a
+  // client doesn't take the table's work for a delay in the network.
+  claim before Clients.poll(_, _, _) { wall_clock.now.calls.size == 1 }
+  claim before Udp.reply(_, _, bytes) {
+    if wire.decode(bytes) is some(:time(_, received, transmitted)) {
+      wall_clock.now.calls.map(call => call.result) == [received, transmitted]
+    }
+  }
+
   received = wall_clock.now()
 
   // Two servers that answered each other's replies would never stop.

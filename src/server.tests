@@ -115,3 +115,27 @@ test "a broken socket stops the server" with fake_net, Process = FakeProcess {} 
   Udp.receive.answer_next(each(:closed, :malformed))
   expect serve(socket, edit clients) fails SocketFailed {}
 }
+
+// The simulated clock stands still while the server works, so only a scripted one tells them apart.
+test "a reply has a receive time and a transmit time of its own, to the nanosecond"
+    with fake_net, Process = FakeProcess {} {
+  Network.set_faults(fake_net.no_faults)
+  socket = net.listen_udp("127.0.0.1", 123)
+  var clients = Clients.new(policy, 3)
+
+  // If the clock is set back in between, the reply shows that, so that the client can discard it.
+  (received, transmitted) = each((1001, 1002), (0, Int.max_value()), (1002, 1001))
+  for reading in [received, transmitted] { Process.read_clock.answer_next(reading) }
+  expect serve_one_request(socket, edit clients) == :time(7, received, transmitted)
+  expect Process.read_clock.calls.all(call => call.args.which is :wall)
+}
+
+test "a clock that's set before 1970 stops the server, and isn't sent"
+    with fake_net, Process = FakeProcess {} {
+  Network.set_faults(fake_net.no_faults)
+  socket = net.listen_udp("127.0.0.1", 123)
+  var clients = Clients.new(policy, 3)
+  Process.read_clock.answer_next(-1)
+  expect serve_one_request(socket, edit clients) fails wall_clock.OutOfRange {}
+  expect Udp.reply never called
+}

@@ -10,5 +10,10 @@ pub OutOfRange is Shown {
 
 // `Clock.now` would only give microseconds.
 pub fn now() -> Timestamp {
+  claim Process.read_clock.calls.size == 1
+  claim every Process.read_clock(clock) returned reading {
+    clock is :wall and if reading >= 0 { succeeds and result == reading } else { fails }
+  }
+
   Timestamp.of(Process.read_clock(:wall)) else fail OutOfRange {}
 }
