@@ -67,6 +67,13 @@ fn connect(server: settings.Peer) -> net.Socket {
 }
 
 fn collect_samples(socket: net.Socket, options: Options) -> List<Sample> {
+  // After a kiss, nothing more is sent until a sleep at least as long as its wait has ended.
+  claim before Udp.write(_, _) {
+    after await_sample(_, _) failed Miss.kissed(wait) {
+      any Timer.sleep(time) returned :woke { time >= wait }
+    }
+  }
+
   var samples = List<Sample>()
   for number in 1..=options.requests {
     var pause = options.interval
@@ -80,7 +87,7 @@ fn collect_samples(socket: net.Socket, options: Options) -> List<Sample> {
       }
     }
 
-    if number < options.requests and tasks.sleep(pause) is not :woke { break }
+    if number < options.requests and Timer.sleep(pause) is not :woke { break }
   }
 
   samples
@@ -98,6 +105,19 @@ fn take_sample(socket: net.Socket) -> Sample {
 
 // Skips whatever doesn't echo `origin`, such as a late reply to an earlier request.
 fn await_sample(socket: net.Socket, origin: Timestamp) -> Sample {
+  // No reply to this request is skipped.
+  claim before receive(_) {
+    every receive(_) returned datagram { not is_reply_to(origin, datagram) }
+  }
+
+  // A kiss's wait is rounded up to a whole microsecond, so that obeying it is enough.
+  claim every receive(_) returned datagram {
+    if wire.decode(datagram) is some(:kiss(echo, named)) and echo == origin {
+      fails wall_clock.OutOfRange
+        or fails Miss.kissed(wait) and named <= wait.micros() * 1000 < named + 1000
+    }
+  }
+
   loop {
     datagram = receive(socket)
     arrived = wall_clock.now()
@@ -110,6 +130,10 @@ fn await_sample(socket: net.Socket, origin: Timestamp) -> Sample {
       else => {}
     }
   }
+}
+
+spec fn is_reply_to(origin: Timestamp, datagram: [u8]) -> Bool {
+  wire.decode(datagram) is some(:time(echo, _, _) | :kiss(echo, _)) and echo == origin
 }
 
 fn receive(socket: net.Socket) -> List<u8> {

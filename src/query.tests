@@ -9,6 +9,7 @@ with scenarios
 type Turn =
   | answer(there: Duration, back: Duration)
   | kiss(wait: Duration)
+  | kiss_in_nanoseconds(wait: wire.Nanoseconds)
   | ignore
   | claim_to_hold(time: Duration)
   | send_strays_first
@@ -34,6 +35,7 @@ fn play(turn: Turn, socket: net.Socket, client: net.Peer, origin: Timestamp) -> 
       visit.back = pause(back)
     }
     :kiss(wait) => replies.push(:kiss(origin, wait.micros() * 1000))
+    :kiss_in_nanoseconds(wait) => replies.push(:kiss(origin, wait))
     :ignore => {}
     :claim_to_hold(time) => replies.push(:time(origin, origin, origin + time.micros() * 1000))
     :send_strays_first => {
@@ -117,6 +119,19 @@ test "a kiss that asks for too long a wait ends the polling" {
   expect visits.size == 2
   expect result.exit_code == 0 and result.stdout == exact_report(1)
   expect result.stderr == "request 2: the server asks for a wait of 11s\n"
+}
+
+test "a kiss's nanoseconds are rounded up" {
+  (nanoseconds, shown) = each((1, "0.001ms"), (1000, "0.001ms"), (1001, "0.002ms"))
+  (result, _) = query("--requests 1", [:kiss_in_nanoseconds(nanoseconds)])
+  expect result.stderr.lines()[0] == "request 1: the server asks for a wait of {shown}"
+}
+
+test "a kiss that's over --max-wait by any amount ends the polling" {
+  (option, limit) = each(("", 10_000_000_000), ("--max-wait 2s", 2_000_000_000))
+  wait = each(limit, limit + 1, Int.max_value())
+  (result, visits) = query("--requests 2 {option}", [:kiss_in_nanoseconds(wait), instant])
+  expect (visits.size, result.exit_code) == if wait == limit { (2, 0) } else { (1, 1) }
 }
 
 test "with no sample, the command fails and prints no estimate" {
