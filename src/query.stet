@@ -1,5 +1,6 @@
 // The `query` command. It polls a server a few times, and reports the best sample.
 import cli
+import io
 import net
 import settings
 import tasks
@@ -46,6 +47,19 @@ Error is Shown {
 }
 
 pub fn run(options: Options) {
+  // It prints the figures of the sample with the shortest delay, or else nothing.
+  claim if fails { Console.print never called }
+  claim if succeeds {
+    last collect_samples(_, _) returned samples
+      and sample.best(samples) is some(best)
+      and io.printed() == concat([
+        "offset_ns {best.offset}\n",
+        "delay_ns {best.delay}\n",
+        "max_error_ns {best.max_error()}\n",
+        "samples {samples.size}\n",
+      ])
+  }
+
   socket = connect(options.server)
   samples = collect_samples(socket, options)
   best = sample.best(samples) else fail Error.no_samples
@@ -74,6 +88,9 @@ fn collect_samples(socket: net.Socket, options: Options) -> List<Sample> {
     }
   }
 
+  // Every sample that was taken is kept, and no other.
+  claim if succeeds { result == take_sample.calls.filter_map(call => call.result) }
+
   var samples = List<Sample>()
   for number in 1..=options.requests {
     var pause = options.interval
@@ -94,6 +111,19 @@ fn collect_samples(socket: net.Socket, options: Options) -> List<Sample> {
 }
 
 fn take_sample(socket: net.Socket) -> Sample {
+  // The request is stamped with the time, and the sample is measured from that stamp.
+  claim before Udp.write(_, bytes) {
+    last wall_clock.now returned now and wire.decode(bytes) == :request(now)
+  }
+
+  claim before await_sample(_, stamp) {
+    last Udp.write(_, bytes) returned :sent and wire.decode(bytes) == :request(stamp)
+  }
+
+  claim if succeeds {
+    last await_sample(_, _) returned measured and result == measured
+  }
+
   origin = wall_clock.now()
   match Udp.write(socket, wire.encode(:request(origin))) {
     :sent => await_sample(socket, origin)
@@ -105,6 +135,19 @@ fn take_sample(socket: net.Socket) -> Sample {
 
 // Skips whatever doesn't echo `origin`, such as a late reply to an earlier request.
 fn await_sample(socket: net.Socket, origin: Timestamp) -> Sample {
+  // A sample is measured from a reply to this request, and from the clock as read after that came.
+  claim before sample.measure(_) {
+    after receive(_) returned _ { wall_clock.now called }
+  }
+
+  claim if succeeds {
+    last receive(_) returned datagram
+      and wire.decode(datagram) is some(:time(echo, received, transmitted))
+      and echo == origin
+      and last wall_clock.now returned arrived
+      and sample.measure(Exchange { origin, received, transmitted, arrived }) == result
+  }
+
   // No reply to this request is skipped.
   claim before receive(_) {
     every receive(_) returned datagram { not is_reply_to(origin, datagram) }
@@ -137,6 +180,10 @@ spec fn is_reply_to(origin: Timestamp, datagram: [u8]) -> Bool {
 }
 
 fn receive(socket: net.Socket) -> List<u8> {
+  claim if succeeds {
+    last Udp.receive(_, datagram, _) returned :ok(_, _) and result == datagram
+  }
+
   var datagram = List<u8>()
   match Udp.receive(socket, edit datagram, wire.packet_size) {
     :ok(_, _) => datagram

@@ -35,7 +35,11 @@ pub fn measure(exchange: Exchange) -> Sample? {
 }
 
 // How far `offset` can be from the truth, if all of the delay was in one direction.
-pub fn Sample.max_error(self) -> Int { @delay.ceil_div(2) }
+pub fn Sample.max_error(self) -> Int {
+  claim @delay <= 2 * result <= @delay + 1
+
+  @delay.ceil_div(2)
+}
 
 // However the network splits the delay, an honest exchange is accepted and isn't misleading.
 pub proof fn true_offset_is_within_max_error(exchange: Exchange, true_offset: Int) {
