@@ -108,6 +108,12 @@ test "a late reply isn't taken for the next request's" {
   expect result.exit_code == 1 and result.stdout == ""
 }
 
+test "each request waits for --timeout, and then for --interval" {
+  (options, gap) = each(("", 1250ms), ("--timeout 3s", 3250ms), ("--interval 2s", 3s))
+  (_, visits) = query(options, [:ignore, :ignore, :ignore, :ignore])
+  expect visits.map(visit => visit.at - visits[0].at) == [0s, gap, gap * 2, gap * 3]
+}
+
 test "a kiss is obeyed" {
   (result, visits) = query("", [instant, :kiss(10s), :kiss(1ms), instant])
   expect visits.map(visit => visit.at - visits[0].at) == [0s, 250ms, 10_260ms, 10_510ms]
@@ -138,4 +144,41 @@ test "with no sample, the command fails and prints no estimate" {
   (result, _) = query("--requests 1", [each(:ignore, :kiss(5s), :claim_to_hold(-1us))])
   expect result.exit_code == 1 and result.stdout == ""
   expect result.stderr.contains("no request gave a usable sample")
+}
+
+test "a port that nothing listens on is reported for each request" {
+  scenarios.run(main.main, autostart: false, () => {
+    result = run_command("query --server 127.0.0.1:9000 --requests 2")
+    expect result.exit_code == 1 and result.stdout == ""
+    expect result.stderr.lines() == [
+      "request 1: the server couldn't be reached",
+      "request 2: the server couldn't be reached",
+      "error: no request gave a usable sample",
+    ]
+  })
+}
+
+test "there's no pause after the last request, even if it's kissed" {
+  scenarios.run(main.main, autostart: false, () => {
+    socket = net.listen_udp("127.0.0.1", 9000)
+    start = Clock.monotonic()
+    _ = tasks.cancel_when(
+      () => run_command("query --server 127.0.0.1:9000 --requests 2 --interval 5s"),
+      () => { _ = serve(socket, [instant, :kiss(10s)]) },
+    )
+
+    expect Clock.monotonic() - start == 5s
+  })
+}
+
+test "a request that can't be sent is a miss, unless the socket is broken" {
+  :ok(socket) = Udp.connect("127.0.0.1", 9000) else panic("no socket")
+  Udp.write.answer_next(:refused)
+  expect take_sample(socket) fails Miss.unreachable
+  Udp.write.answer_next(:timed_out)
+  expect take_sample(socket) fails Miss.no_reply
+  Udp.write.answer_next(each(:closed, :malformed))
+  expect take_sample(socket) fails Error.socket_failed
+  Udp.receive.answer_next(each(:closed, :malformed))
+  expect take_sample(socket) fails Error.socket_failed
 }

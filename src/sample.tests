@@ -35,8 +35,12 @@ expect Sample { offset: 0, delay: 20 }.max_error() == 10
 expect Sample { offset: 0, delay: 21 }.max_error() == 11
 
 test "the best sample is the first with the shortest delay" {
-  samples =
-    [(900, 50), (7, 10), (8, 10), (0, 11)].map(((offset, delay)) => Sample { offset, delay })
+  samples = [
+    Sample { offset: 900, delay: 50 },
+    Sample { offset: 7, delay: 10 },
+    Sample { offset: 8, delay: 10 },
+    Sample { offset: 0, delay: 11 },
+  ]
   expect best(samples) == Sample { offset: 7, delay: 10 }
   expect best([]) is none
 }
