@@ -21,9 +21,28 @@ pub type Packet =
   | time(origin: Timestamp, received: Timestamp, transmitted: Timestamp)
   | kiss(origin: Timestamp, wait: Nanoseconds)
 
+// README.md's table. It shares nothing with the code, so that the server's claims, which read
+// packets by `decode`, are about the published protocol.
+spec fn is_layout_of(bytes: [u8], packet: Packet) -> Bool {
+  match packet {
+    :request(origin) => is_row(bytes, 'Q', origin, 0, 0)
+    :time(origin, received, transmitted) => is_row(bytes, 'T', origin, received, transmitted)
+    :kiss(origin, wait) => is_row(bytes, 'K', origin, wait, 0)
+  }
+}
+
+spec fn is_row(bytes: [u8], kind: u8, origin: Int, first: Int, second: Int) -> Bool {
+  bytes.size == 28
+    and bytes[..4] == ['T', 'S', 1, kind]
+    and bytes.be64(4) == origin
+    and bytes.be64(12) == first
+    and bytes.be64(20) == second
+}
+
 pub fn encode(packet: Packet) -> List<u8> {
   claim result.size == packet_size
   claim decode(result) == packet
+  claim is_layout_of(result, packet)
 
   match packet {
     :request(origin) => lay_out('Q', origin, 0, 0)
@@ -44,6 +63,8 @@ fn lay_out(kind: u8, origin: Field, first: Field, second: Field) -> List<u8> {
 
 // Returns none for anything that `encode` couldn't have written.
 pub fn decode(bytes: [u8]) -> Packet? {
+  claim every packet: Packet { (result == packet) == is_layout_of(bytes, packet) }
+
   if bytes.size != packet_size or not bytes.starts_with(magic) { return none }
   origin = try field_at(bytes, 4)
   first = try field_at(bytes, 12)
