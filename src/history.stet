@@ -4,14 +4,25 @@ import addr { Addr }
 import rate_limit { micros_of }
 import ./pace { Policy, Verdict }
 
-// `answers` has each time that the client was sent the time. If it has been kissed since the last
-// of those, `due` is when the latest kiss told it to come back.
-pub spec data History { answers: List<Int>, due: Int? }
+pub spec data History {
+  answers: List<Int> = [],    // each time that the client was sent the time
+  due: Int? = none,           // when its latest kiss said to come back, unless it has been answered
+  is_dropped: Bool = false,   // whether that was a last kiss
+  ignored: Int = 0,           // how many kisses it has ignored since it was last dropped
+  ignored_in_a_row: Int = 0,  // how many of those were during the latest wait
+} where ignored >= 0
 
 pub spec fn History.after(self, verdict: Verdict, now: Int) -> History {
   match verdict {
-    :time => History { answers: @answers + [now], due: none }
-    :kiss(wait) | :last_kiss(wait) => History { answers: @answers, due: now + wait.micros() }
+    :time => History { answers: @answers + [now], ignored: @ignored }
+    :kiss(wait) if @is_told_to_wait(now) => History {
+      answers: @answers,
+      due: now + wait.micros(),
+      ignored: @ignored + 1,
+      ignored_in_a_row: @ignored_in_a_row + 1,
+    }
+    :kiss(wait) => History { answers: @answers, due: now + wait.micros(), ignored: @ignored }
+    :last_kiss(wait) => History { answers: @answers, due: now + wait.micros(), is_dropped: true }
     :silence => self
   }
 }
@@ -35,6 +46,26 @@ pub spec fn History.is_fair(self, verdict: Verdict, policy: Policy, now: Int) ->
     and if verdict is :kiss(wait) | :last_kiss(wait) {
       0s < wait <= max(policy.window, policy.drop_for)
     }
+    and @drops_fairly(verdict, policy, now)
+}
+
+// This holds however soon the server forgives the kisses that were ignored in earlier waits.
+spec fn History.drops_fairly(self, verdict: Verdict, policy: Policy, now: Int) -> Bool {
+  time_left = (@due else now) - now
+
+  // A client gets silence from its last kiss until that wait ends, and at no other time. So nothing
+  // that it sends can extend a drop.
+  (verdict is :silence) == (@is_dropped and @is_told_to_wait(now)) and match verdict {
+    // A drop comes no sooner than the operator chose, and lasts as long.
+    :last_kiss(wait) => @ignored + 1 >= policy.drop_after
+      and wait.micros() == max(policy.drop_for.micros(), time_left)
+
+    // It comes no later, either. Until then, ignoring a kiss doesn't lengthen the wait.
+    :kiss(wait) if @is_told_to_wait(now) =>
+      @ignored_in_a_row + 1 < policy.drop_after and wait.micros() == time_left
+    :kiss(wait) => wait <= policy.window
+    :time | :silence => true
+  }
 }
 
 // Whether a full table may turn this client away: none of its answers still count, and any kiss's
@@ -49,7 +80,7 @@ pub data Event { client: Addr, verdict: Verdict, at: MonotonicTime }
 
 // One client's part of everything that the server has done.
 pub spec fn history_of(events: [Event], client: Addr) -> History {
-  last = events.last() else return History { answers: [], due: none }
+  last = events.last() else return History {}
   before = history_of(events[..events.size - 1], client)
   if last.client == client { before.after(last.verdict, micros_of(last.at)) } else { before }
 }

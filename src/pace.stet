@@ -40,6 +40,12 @@ pub spec fn Pace.sums_up(self, history: History, policy: Policy, now: Int) -> Bo
         @answers.used_at(policy.limit(), later) == history.answers_in_window(policy, later)
       }
     })
+    and (@has_been_dropped(policy) or @ignored_kisses <= history.ignored)
+    and @ignored_kisses >= 0
+    and (if history.is_told_to_wait(now) {
+      @has_been_dropped(policy) == history.is_dropped
+        and @ignored_kisses >= history.ignored_in_a_row
+    })
     and match history.due {
       none => ends <= now
       some(due) => (ends == due or ends <= now and due + policy.window.micros() <= now)
