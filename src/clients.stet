@@ -20,6 +20,7 @@ pub type Clients {
   claim lru.is_well_formed(@paces) and lru.is_within_limits(@paces) and @paces.max_weight == 0
   claim every entry in @paces.entries { lru.never_expires(entry) }
   claim every client: Addr { is_tracked(client, @paces, @events, @policy, @latest_poll) }
+  claim every client: Addr { history_of(@events, client).is_within_allowance(@policy) }
 
 // Whether the table has a true summary of the client's history, or else has no need of one.
 spec fn is_tracked(

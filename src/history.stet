@@ -31,6 +31,14 @@ pub spec fn History.answers_in_window(self, policy: Policy, now: Int) -> Int {
   @answers.count(at => now - at < policy.window.micros())
 }
 
+// The harm that the window is there to prevent: no period of its length, wherever that starts,
+// holds more answers than the operator allowed.
+pub spec fn History.is_within_allowance(self, policy: Policy) -> Bool {
+  every start: Int {
+    @answers.count(at => start <= at < start + policy.window.micros()) <= policy.polls
+  }
+}
+
 pub spec fn History.is_told_to_wait(self, now: Int) -> Bool { @due is some(due) and now < due }
 
 pub spec fn History.is_fair(self, verdict: Verdict, policy: Policy, now: Int) -> Bool {
