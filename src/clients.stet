@@ -49,7 +49,8 @@ pub spec fn Clients.verdicts(self) -> [Event] { @events }
 
 // Returns none if the client is new and there's no room for it.
 pub fn Clients.poll(edit self, client: Addr, now: MonotonicTime) -> Verdict? {
-  require @latest_poll <= now <= end_of_time
+  claim never panics except [clock_is_broken]
+  claim before clock_is_broken { now < old @latest_poll or now > end_of_time }
   spec past = history_of(old @events, client)
   claim match result {
     some(verdict) => past.is_fair(verdict, @policy, micros_of(now))
@@ -61,6 +62,7 @@ pub fn Clients.poll(edit self, client: Addr, now: MonotonicTime) -> Verdict? {
 
   claim @policy == old @policy and @paces.max_entries == old @paces.max_entries
 
+  if now < @latest_poll or now > end_of_time { clock_is_broken() }
   @latest_poll = now
   if @paces.peek_index(client) is none {
     if not @make_room() { return none }
@@ -79,6 +81,8 @@ pub fn Clients.poll(edit self, client: Addr, now: MonotonicTime) -> Verdict? {
 
   verdict
 }
+
+fn clock_is_broken() -> never { panic("the monotonic clock went back, or ran out") }
 
 fn Clients.add(edit self, client: Addr) {
   proved require lru.has_room_for(@paces, client, 0)

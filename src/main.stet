@@ -1,4 +1,6 @@
 // A time server, and a command that asks one how far off this machine's clock is.
+must only panic explicitly
+
 import cli
 import ./clients { Clients }
 import ./query

@@ -49,6 +49,12 @@ fn serve(socket: net.Socket, edit clients: Clients) {
       and answer.calls.size == Udp.receive.calls.count(call => call.result is some(:ok(..)))
   }
 
+  // Nothing that a client sends can make it return or fail.
+  claim if succeeds { last Udp.receive returned :canceled }
+  claim if fails {
+    last Udp.receive returned :closed | :malformed or wall_clock.now failed _
+  }
+
   var datagram = List<u8>(), log = EventLog {}
   loop {
     datagram.clear()
