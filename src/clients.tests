@@ -44,6 +44,18 @@ test "a quiet client is found behind many that aren't" {
   expect clients.poll(:v4(101), now + 10s) == :time
 }
 
+test "a newcomer looks at 16 clients for a quiet one" {
+  now = Clock.monotonic()
+  kissed = each(15, 16)
+  var clients = Clients.new(one_in_ten, kissed + 1)
+  for n in 0..kissed {
+    for _ in 0..2 { _ = clients.poll(:v4(u32(n)), now) }
+  }
+
+  expect clients.poll(:v4(100), now) == :time
+  expect (clients.poll(:v4(101), now + 10s) == :time) == (kissed == 15)
+}
+
 test "a dropped client isn't evicted, though its window is empty" {
   now = Clock.monotonic()
   var clients = Clients.new(one_in_ten, 1)
