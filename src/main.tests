@@ -173,6 +173,7 @@ test "a bad option is refused" {
       "serve --listen 127.0.0.1:8090 --drop-for 8785h",
       "serve --listen 127.0.0.1:8090 --drop-after 0",
       "serve --listen 127.0.0.1:8090 --max-clients 0",
+      "serve --listen ./timesync.sock",
       "query --server 127.0.0.1:8090 --requests 0",
       "query --server 127.0.0.1:8090 --timeout 0s",
     )

@@ -49,7 +49,8 @@ fn serve(socket: net.Socket, edit clients: Clients) {
       and answer.calls.size == Udp.receive.calls.count(call => call.result is some(:ok(..)))
   }
 
-  // Nothing that a client sends can make it return or fail.
+  // Nothing that a client sends can make it return, fail or panic.
+  claim never panics except [clients.clock_is_broken, sender_has_no_address]
   claim if succeeds { last Udp.receive returned :canceled }
   claim if fails {
     last Udp.receive returned :closed | :malformed or wall_clock.now failed _
@@ -117,7 +118,7 @@ fn answer(
   some(:request(origin)) = wire.decode(datagram) else return
 
   // The port is left out, or a client could get a new allowance by opening a new socket.
-  client = sender.endpoint()?.address else panic("a UDP sender has an address")
+  client = sender.endpoint()?.address else sender_has_no_address()
   now = Clock.monotonic()
   verdict = clients.poll(client, now)
   log.report(client, verdict, now)
@@ -130,6 +131,9 @@ fn answer(
   // A reply that can't be sent is like one that the network lost: the client asks again.
   _ = Udp.reply(socket, sender, wire.encode(reply))
 }
+
+// Only a Unix socket's senders have none, and `--listen` can't name one of those.
+fn sender_has_no_address() -> never { panic("a UDP sender has an address") }
 
 spec fn carries(packet: wire.Packet?, verdict: Verdict?) -> Bool {
   match verdict {
