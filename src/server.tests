@@ -139,3 +139,14 @@ test "a clock that's set before 1970 stops the server, and isn't sent"
   expect serve_one_request(socket, edit clients) fails wall_clock.OutOfRange {}
   expect Udp.reply never called
 }
+
+// Linux delivers an IPv6 datagram whose forged sender is all zeros, and std gives it no address.
+test "a request from [::]:0 isn't answered, and doesn't stop the server"
+    with fake_net, Process = FakeProcess {} {
+  Network.set_faults(fake_net.no_faults)
+  socket = net.listen_udp("127.0.0.1", 123)
+  var clients = Clients.new(policy, 1), log = EventLog {}
+  answer(socket, edit clients, edit log, net.fake_sender([0; 16], 0), wire.encode(:request(7)))
+  expect Udp.reply never called
+  expect serve_one_request(socket, edit clients) is some(:time(..))
+}
