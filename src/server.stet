@@ -50,7 +50,7 @@ fn serve(socket: net.Socket, edit clients: Clients) {
   }
 
   // Nothing that a client sends can make it return, fail or panic.
-  claim never panics except [clients.clock_is_broken, sender_has_no_address]
+  claim never panics except [clients.clock_is_broken]
   claim if succeeds { last Udp.receive returned :canceled }
   claim if fails {
     last Udp.receive returned :closed | :malformed or wall_clock.now failed _
