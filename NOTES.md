@@ -24,6 +24,7 @@
 5. Every reply echoes my request's transmit timestamp exactly.
 6. I'm only dropped for ignoring kisses, and only for a while.
 7. The server never sends more bytes than it was sent, and never replies to a reply.
+8. Nothing that anyone sends can stop the server.
 
 ## Other rules
 - A poll during a kiss's wait ignores that kiss, even if the kiss was lost or the network duplicated
@@ -34,7 +35,8 @@
   than that and the table is full, it's a newcomer like any other.
 - A newcomer to a full table looks at 16 clients for a quiet one, so it may have to ask again.
 - The table is only in memory, so a restart gives every client a fresh allowance.
-- A datagram that isn't a well-formed request gets no reply, and doesn't count as a poll.
+- A datagram that isn't a well-formed request gets no reply, and doesn't count as a poll. The same
+  goes for a request that has no sender's address, as when that's forged as `[::]:0`.
 - Either command stops with an error if it reads a clock that's set before 1970.
 - A sample whose timestamps contradict each other is left out, and not reported with a delay of 0.
 - `query` counts a kissed or unanswered request as one of its `--requests`, and doesn't repeat it.

@@ -98,7 +98,11 @@ fn answer(
     after Clients.poll(_, _, _) returned some(:time | :kiss(_) | :last_kiss(_)) { Udp.reply called }
   }
 
-  claim if succeeds and wire.decode(datagram) is some(:request(_)) { Clients.poll.calls.size == 1 }
+  claim if succeeds
+      and wire.decode(datagram) is some(:request(_))
+      and sender.endpoint() is not none {
+    Clients.poll.calls.size == 1
+  }
 
   // The window is counted by the monotonic clock, as read for this request.
   claim before Clients.poll(_, _, now) { last Clock.monotonic returned reading and now == reading }
@@ -117,8 +121,11 @@ fn answer(
   // Two servers that answered each other's replies would never stop.
   some(:request(origin)) = wire.decode(datagram) else return
 
+  // A sender that's forged as [::]:0 has no endpoint, and can't be replied to.
+  endpoint = sender.endpoint() else return
+
   // The port is left out, or a client could get a new allowance by opening a new socket.
-  client = sender.endpoint()?.address else sender_has_no_address()
+  client = endpoint.address
   now = Clock.monotonic()
   verdict = clients.poll(client, now)
   log.report(client, verdict, now)
@@ -131,9 +138,6 @@ fn answer(
   // A reply that can't be sent is like one that the network lost: the client asks again.
   _ = Udp.reply(socket, sender, wire.encode(reply))
 }
-
-// Only a Unix socket's senders have none, and `--listen` can't name one of those.
-fn sender_has_no_address() -> never { panic("a UDP sender has an address") }
 
 spec fn carries(packet: wire.Packet?, verdict: Verdict?) -> Bool {
   match verdict {
