@@ -60,12 +60,19 @@ fn serve(socket: net.Socket, turns: [Turn]) -> List<Visit> {
 }
 
 fn query(options: Str, turns: [Turn]) -> (CommandResult, List<Visit>) {
+  query_server(options, socket => serve(socket, turns))
+}
+
+fn query_server(
+  options: Str,
+  server: concurrent fn(net.Socket) -> List<Visit>,
+) -> (CommandResult, List<Visit>) {
   var outcome = (CommandResult {}, List<Visit>())
   scenarios.run(main.main, autostart: false, () => {
     socket = net.listen_udp("127.0.0.1", 9000)
     outcome = tasks.all(
       () => run_command("query --server 127.0.0.1:9000 {options}"),
-      () => tasks.limit_waits(1m, () => serve(socket, turns)),
+      () => tasks.limit_waits(1m, () => server(socket)),
     )
   })
 
@@ -118,6 +125,34 @@ test "a kiss is obeyed" {
   (result, visits) = query("", [instant, :kiss(10s), :kiss(1ms), instant])
   expect visits.map(visit => visit.at - visits[0].at) == [0s, 250ms, 10_260ms, 10_510ms]
   expect result.stdout == exact_report(2)
+}
+
+// A kiss that the network holds up for `delay`.
+data SlowKiss { delay: Duration, wait: Duration }
+
+// Answers each request with the next kiss, while earlier ones may still be on their way.
+fn kiss_slowly(socket: net.Socket, kisses: [SlowKiss]) -> List<Visit> {
+  kiss = kisses.first() else return []
+  var datagram = List<u8>()
+  :ok(_, client) = Udp.receive(socket, edit datagram, 100) else return []
+  some(:request(origin)) = wire.decode(datagram) else panic("that isn't a request")
+  (visit, later) = tasks.all(
+    () => {
+      at = Clock.monotonic()
+      _ = tasks.sleep(kiss.delay)
+      _ = Udp.reply(socket, client, wire.encode(:kiss(origin, kiss.wait.micros() * 1000)))
+      Visit { at }
+    },
+    () => kiss_slowly(socket, kisses[1..]),
+  )
+
+  [visit] + later
+}
+
+test "a kiss that comes after its request has timed out is still obeyed" {
+  kisses = [SlowKiss { delay: 1100ms, wait: 5s }, SlowKiss { delay: 0s, wait: 1s }]
+  (_, visits) = query_server("--requests 2", socket => kiss_slowly(socket, kisses))
+  expect visits[1].at - visits[0].at == 6105ms
 }
 
 test "a kiss that asks for too long a wait ends the polling" {
