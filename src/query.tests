@@ -155,6 +155,22 @@ test "a kiss that comes after its request has timed out is still obeyed" {
   expect visits[1].at - visits[0].at == 6105ms
 }
 
+// Up to 3 s, so that a kiss can come during its own request, a pause, a wait or a later request.
+type Tenths = Int where 0 <= it <= 30
+
+test "no request is sent during the wait of a kiss that has arrived, whenever that was" (
+  interval: Tenths,
+  drawn: [(Tenths, Tenths); 4],
+) {
+  kisses = drawn.map(((delay, wait)) => SlowKiss { delay: delay * 100ms, wait: wait * 100ms })
+  (_, visits) = query_server("--interval {interval * 100}ms", socket => kiss_slowly(socket, kisses))
+  expect visits.size == 4
+  for i, kiss in kisses {
+    arrived = visits[i].at + kiss.delay
+    for visit in visits[i + 1..] { expect not (arrived < visit.at < arrived + kiss.wait) }
+  }
+}
+
 test "a kiss that asks for too long a wait ends the polling" {
   (result, visits) = query("", [instant, :kiss(11s)])
   expect visits.size == 2
