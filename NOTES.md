@@ -40,4 +40,5 @@
 - Either command stops with an error if it reads a clock that's set before 1970.
 - A sample whose timestamps contradict each other is left out, and not reported with a delay of 0.
 - `query` counts a kissed or unanswered request as one of its `--requests`, and doesn't repeat it.
+- `query` obeys a kiss even if it comes after its request has timed out, but not a repeat of one.
 - After a kiss, `query` waits a thousandth longer than it was told, in case its clock runs fast.

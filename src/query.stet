@@ -4,6 +4,7 @@ import io
 import net
 import settings
 import tasks
+import ./kisses { Kiss, Kisses }
 import ./sample { Exchange, Sample }
 import ./wall_clock
 import ./wire { Timestamp }
@@ -20,8 +21,8 @@ pub data Options is cli.Cli {
   max_wait: Pause = 10s,    // stop early if a kiss asks for a longer wait than this
 }
 
-// Why a request gave no sample.
-type Miss = no_reply | unreachable | contradictory | kissed(wait: Duration)
+// Why a request that wasn't kissed gave no sample.
+type Miss = no_reply | unreachable | contradictory
 
 Miss is Shown {
   fn text(self) -> LogLine {
@@ -29,7 +30,6 @@ Miss is Shown {
       :no_reply => "the server didn't reply"
       :unreachable => "the server couldn't be reached"
       :contradictory => "the timestamps contradict each other"
-      :kissed(wait) => "the server asks for a wait of {wait}"
     }
   }
 }
@@ -81,52 +81,119 @@ fn connect(server: settings.Peer) -> net.Socket {
 }
 
 fn collect_samples(socket: net.Socket, options: Options) -> List<Sample> {
-  // After a kiss, nothing more is sent until a sleep at least as long as its wait has ended.
+  // Nothing is sent until the wait of every kiss so far is over.
   claim before Udp.write(_, _) {
-    after await_sample(_, _) failed Miss.kissed(wait) {
-      any Timer.sleep(time) returned :woke { time >= wait }
+    every Kisses.note(_, _, arrived) returned noted {
+      if noted is some(kiss) {
+        last Clock.monotonic returned now and now >= arrived + kiss.wait
+      }
     }
   }
 
+  // No request is forgotten, so its kiss is noted however late that comes.
+  claim before Kisses.note(kisses, _, _) { remembers_every_request(kisses) }
+
+  // Every datagram that arrives is looked at for a kiss.
+  claim never uses Udp except [Udp.write, receive]
+
   // Every sample that was taken is kept, and no other.
-  claim if succeeds { result == take_sample.calls.filter_map(call => call.result) }
+  claim if succeeds {
+    result == take_sample.calls.filter_map(call => call.result else none)
+  }
 
-  var samples = List<Sample>()
+  var samples = List<Sample>(), kisses = Kisses.new()
   for number in 1..=options.requests {
-    var pause = options.interval
-    samples.push(tasks.limit_waits(options.timeout, () => take_sample(socket))) catch Miss(miss) {
-      Log.line("request {number}: {miss}")
-      if miss is :kissed(wait) {
-        if wait > options.max_wait { break }
-
-        // The extra thousandth allows for this machine's clock running faster than the server's.
-        pause = max(pause, wait + wait / 1000)
-      }
+    invariant remembers_every_request(kisses)
+    invariant covers_every_wait(kisses)
+    invariant if number > 1 {
+      last Clock.monotonic returned now and now >= kisses.wait_ends
     }
 
-    if number < options.requests and Timer.sleep(pause) is not :woke { break }
+    invariant samples == take_sample.calls.filter_map(call => call.result else none)
+    invariant if number == 1 { Kisses.note never called }
+
+    taken = tasks.limit_waits(
+      options.timeout,
+      () => take_sample(socket, edit kisses, number),
+    ) catch Miss(miss) {
+      Log.line("request {number}: {miss}")
+      none
+    }
+
+    if taken is some(measured) { samples.push(measured) }
+    if number < options.requests and not wait_for_turn(socket, edit kisses, options) { break }
   }
 
   samples
 }
 
-fn take_sample(socket: net.Socket) -> Sample {
+spec fn covers_every_wait(kisses: Kisses) -> Bool {
+  every Kisses.note(_, _, arrived) returned noted {
+    if noted is some(kiss) { kisses.wait_ends >= arrived + kiss.wait }
+  }
+}
+
+spec fn remembers_every_request(kisses: Kisses) -> Bool {
+  every Udp.write(_, bytes) returned outcome {
+    if outcome is :sent and wire.decode(bytes) is some(:request(origin)) {
+      kisses.requests.has(origin)
+    }
+  }
+}
+
+spec fn forgets_nothing(earlier: Kisses, later: Kisses) -> Bool {
+  later.wait_ends >= earlier.wait_ends and every origin: Timestamp {
+    if earlier.requests.has(origin) { later.requests.has(origin) }
+  }
+}
+
+// Waits until the next request may be sent, or returns false if a kiss asks for too long a wait.
+// It listens instead of sleeping, since a kiss can come after its request has timed out.
+fn wait_for_turn(socket: net.Socket, edit kisses: Kisses, options: Options) -> Bool {
+  claim covers_every_wait(kisses) and forgets_nothing(old kisses, kisses)
+  claim if succeeds and result {
+    last Clock.monotonic returned now and now >= kisses.wait_ends
+  }
+
+  interval_ends = Clock.monotonic() + options.interval
+  while kisses.longest_wait <= options.max_wait {
+    invariant covers_every_wait(kisses) and forgets_nothing(old kisses, kisses)
+
+    ends = max(interval_ends, kisses.wait_ends)
+    now = Clock.monotonic()
+    if now >= ends { return true }
+
+    // The request has been reported already, so another miss is no news.
+    _ = tasks.limit_waits(ends - now, () => receive(socket, edit kisses)) catch Miss(_) {}
+  }
+
+  false
+}
+
+// Returns none if the request is kissed.
+fn take_sample(socket: net.Socket, edit kisses: Kisses, number: Int) -> Sample? {
   // The request is stamped with the time, and the sample is measured from that stamp.
   claim before Udp.write(_, bytes) {
     last wall_clock.now returned now and wire.decode(bytes) == :request(now)
   }
 
-  claim before await_sample(_, stamp) {
+  claim before await_sample(_, _, stamp) {
     last Udp.write(_, bytes) returned :sent and wire.decode(bytes) == :request(stamp)
   }
 
   claim if succeeds {
-    last await_sample(_, _) returned measured and result == measured
+    last await_sample(_, _, _) returned measured and result == measured
   }
+
+  claim covers_every_wait(kisses) and forgets_nothing(old kisses, kisses)
+  claim remembers_every_request(kisses)
 
   origin = wall_clock.now()
   match Udp.write(socket, wire.encode(:request(origin))) {
-    :sent => await_sample(socket, origin)
+    :sent => {
+      kisses.add_request(origin, number)
+      await_sample(socket, edit kisses, origin)
+    }
     :refused => fail Miss.unreachable
     :timed_out | :canceled => fail Miss.no_reply
     :closed | :malformed => fail Error.socket_failed
@@ -134,13 +201,13 @@ fn take_sample(socket: net.Socket) -> Sample {
 }
 
 // Skips whatever doesn't echo `origin`, such as a late reply to an earlier request.
-fn await_sample(socket: net.Socket, origin: Timestamp) -> Sample {
+fn await_sample(socket: net.Socket, edit kisses: Kisses, origin: Timestamp) -> Sample? {
   // A sample is measured from a reply to this request, and from the clock as read after that came.
   claim before sample.measure(_) {
     after receive(_) returned _ { wall_clock.now called }
   }
 
-  claim if succeeds {
+  claim if succeeds and result is not none {
     last receive(_) returned datagram
       and wire.decode(datagram) is some(:time(echo, received, transmitted))
       and echo == origin
@@ -153,23 +220,25 @@ fn await_sample(socket: net.Socket, origin: Timestamp) -> Sample {
     every receive(_) returned datagram { not is_reply_to(origin, datagram) }
   }
 
-  // A kiss's wait is rounded up to a whole microsecond, so that obeying it is enough.
-  claim every receive(_) returned datagram {
-    if wire.decode(datagram) is some(:kiss(echo, named)) and echo == origin {
-      fails wall_clock.OutOfRange
-        or fails Miss.kissed(wait) and named <= wait.micros() * 1000 < named + 1000
-    }
+  claim if succeeds and result is none {
+    last receive(_) returned datagram
+      and wire.decode(datagram) is some(:kiss(echo, _))
+      and echo == origin
   }
 
+  claim covers_every_wait(kisses) and forgets_nothing(old kisses, kisses)
+
   loop {
-    datagram = receive(socket)
+    invariant covers_every_wait(kisses) and forgets_nothing(old kisses, kisses)
+
+    datagram = receive(socket, edit kisses)
     arrived = wall_clock.now()
     match wire.decode(datagram) {
       some(:time(echo, received, transmitted)) if echo == origin => {
         exchange = Exchange { origin, received, transmitted, arrived }
         return sample.measure(exchange) else fail Miss.contradictory
       }
-      some(:kiss(echo, wait)) if echo == origin => fail Miss.kissed(wait.ceil_div(1000) * 1us)
+      some(:kiss(echo, _)) if echo == origin => return none
       else => {}
     }
   }
@@ -179,14 +248,25 @@ spec fn is_reply_to(origin: Timestamp, datagram: [u8]) -> Bool {
   wire.decode(datagram) is some(:time(echo, _, _) | :kiss(echo, _)) and echo == origin
 }
 
-fn receive(socket: net.Socket) -> List<u8> {
+fn receive(socket: net.Socket, edit kisses: Kisses) -> List<u8> {
   claim if succeeds {
     last Udp.receive(_, datagram, _) returned :ok(_, _) and result == datagram
   }
 
+  // A kiss's wait is counted from a reading of the clock after it came.
+  claim after Udp.receive(_, datagram, _) returned :ok(_, _) {
+    last Clock.monotonic returned now and Kisses.note(_, datagram, now) called
+  }
+
   var datagram = List<u8>()
   match Udp.receive(socket, edit datagram, wire.packet_size) {
-    :ok(_, _) => datagram
+    :ok(_, _) => {
+      if kisses.note(datagram, Clock.monotonic()) is some(Kiss { request_number, wait }) {
+        Log.line("request {request_number}: the server asks for a wait of {wait}")
+      }
+
+      datagram
+    }
     :refused => fail Miss.unreachable
     :timed_out | :canceled => fail Miss.no_reply
     :closed | :malformed => fail Error.socket_failed

@@ -10,6 +10,8 @@ type Turn =
   | answer(there: Duration, back: Duration)
   | kiss(wait: Duration)
   | kiss_in_nanoseconds(wait: wire.Nanoseconds)
+  | kiss_after(delay: Duration, wait: Duration)
+  | kiss_twice(gap: Duration, wait: Duration)
   | ignore
   | claim_to_hold(time: Duration)
   | send_strays_first
@@ -36,6 +38,14 @@ fn play(turn: Turn, socket: net.Socket, client: net.Peer, origin: Timestamp) -> 
     }
     :kiss(wait) => replies.push(:kiss(origin, wait.micros() * 1000))
     :kiss_in_nanoseconds(wait) => replies.push(:kiss(origin, wait))
+    :kiss_after(delay, wait) => {
+      _ = pause(delay)
+      return play(:kiss(wait), socket, client, origin)
+    }
+    :kiss_twice(gap, wait) => {
+      visit = play(:kiss(wait), socket, client, origin)
+      _ = play(:kiss_after(gap, wait), socket, client, origin)
+    }
     :ignore => {}
     :claim_to_hold(time) => replies.push(:time(origin, origin, origin + time.micros() * 1000))
     :send_strays_first => {
@@ -151,8 +161,29 @@ fn kiss_slowly(socket: net.Socket, kisses: [SlowKiss]) -> List<Visit> {
 
 test "a kiss that comes after its request has timed out is still obeyed" {
   kisses = [SlowKiss { delay: 1100ms, wait: 5s }, SlowKiss { delay: 0s, wait: 1s }]
-  (_, visits) = query_server("--requests 2", socket => kiss_slowly(socket, kisses))
+  (result, visits) = query_server("--requests 2", socket => kiss_slowly(socket, kisses))
   expect visits[1].at - visits[0].at == 6105ms
+  expect result.stderr.lines()[..2]
+    == ["request 1: the server didn't reply", "request 1: the server asks for a wait of 5s"]
+}
+
+test "a late kiss that asks for too long a wait ends the polling at once" {
+  kisses = [SlowKiss { delay: 1100ms, wait: 11s }, SlowKiss { delay: 0s, wait: 1s }]
+  (result, visits) = query_server("--interval 1h", socket => kiss_slowly(socket, kisses))
+  expect visits.size == 1 and result.exit_code == 1
+}
+
+test "a late kiss doesn't cost the request that's under way its sample" {
+  (result, _) = query("--requests 2", [:kiss_after(1500ms, wait: 1ms), instant])
+  expect result.stdout.lines().last() == "samples 1"
+  expect result.stderr
+    == "request 1: the server didn't reply\nrequest 1: the server asks for a wait of 1ms\n"
+}
+
+test "repeating a kiss doesn't lengthen its wait" {
+  (result, visits) = query("--requests 2", [:kiss_twice(gap: 1s, wait: 2s), instant])
+  expect visits[1].at - visits[0].at == 2002ms
+  expect result.stderr == "request 1: the server asks for a wait of 2s\n"
 }
 
 // Up to 3 s, so that a kiss can come during its own request, a pause, a wait or a later request.
@@ -222,14 +253,27 @@ test "there's no pause after the last request, even if it's kissed" {
   })
 }
 
+test "a network error during a pause doesn't cut it short, but a broken socket ends it" {
+  :ok(socket) = Udp.connect("127.0.0.1", 9000) else panic("no socket")
+  options = Options { server: settings.parse_peer("127.0.0.1:9000") else panic("no address") }
+  var kisses = Kisses.new()
+  start = Clock.monotonic()
+  Udp.receive.answer_next(:refused)
+  expect wait_for_turn(socket, edit kisses, options)
+  expect Clock.monotonic() - start == options.interval
+  Udp.receive.answer_next(each(:closed, :malformed))
+  expect wait_for_turn(socket, edit kisses, options) fails Error.socket_failed
+}
+
 test "a request that can't be sent is a miss, unless the socket is broken" {
   :ok(socket) = Udp.connect("127.0.0.1", 9000) else panic("no socket")
+  var kisses = Kisses.new()
   Udp.write.answer_next(:refused)
-  expect take_sample(socket) fails Miss.unreachable
+  expect take_sample(socket, edit kisses, 1) fails Miss.unreachable
   Udp.write.answer_next(:timed_out)
-  expect take_sample(socket) fails Miss.no_reply
+  expect take_sample(socket, edit kisses, 1) fails Miss.no_reply
   Udp.write.answer_next(each(:closed, :malformed))
-  expect take_sample(socket) fails Error.socket_failed
+  expect take_sample(socket, edit kisses, 1) fails Error.socket_failed
   Udp.receive.answer_next(each(:closed, :malformed))
-  expect take_sample(socket) fails Error.socket_failed
+  expect take_sample(socket, edit kisses, 1) fails Error.socket_failed
 }
