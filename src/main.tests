@@ -162,6 +162,15 @@ test "the query command measures the real server, and obeys its kiss" {
   })
 }
 
+test "the ready line names the port that the server really has" {
+  scenarios.run(main, autostart: false, () => {
+    since = checkpoint()
+    scenarios.start(["serve", "--listen", "127.0.0.1:{each(8090, 0)}"])
+    address = since.output().trim().strip_prefix("listening on ") else panic("no ready line")
+    expect scenarios.run_command("query --server {address}").exit_code == 0
+  })
+}
+
 test "a bad option is refused" {
   scenarios.run(main, autostart: false, () => {
     command = each(
