@@ -37,6 +37,7 @@
 - The table is only in memory, so a restart gives every client a fresh allowance.
 - A datagram that isn't a well-formed request gets no reply, and doesn't count as a poll. The same
   goes for a request that has no sender's address, as when that's forged as `[::]:0`.
+- With port 0 in `--listen`, the system picks a port, and the `listening on` line names it.
 - Either command stops with an error if it reads a clock that's set before 1970.
 - A sample whose timestamps contradict each other is left out, and not reported with a delay of 0.
 - `query` counts a kissed or unanswered request as one of its `--requests`, and doesn't repeat it.

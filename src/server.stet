@@ -27,7 +27,8 @@ pub fn run(options: Options) {
   var clients = Clients.new(Policy { polls, window, drop_after, drop_for }, max_clients)
   _serving = serving.begin()
   socket = net.listen_udp(listen.host, listen.port)
-  Console.line("listening on {listen}")
+  port = LocalPort.of_socket(socket) else fail SocketFailed {}
+  Console.line("listening on {listen.line_with_port(port)}")
   tasks.cancel_when(() => serve(socket, edit clients), () => { _ = Signal.wait_for_term() })
 }
 
