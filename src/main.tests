@@ -122,6 +122,20 @@ test "the table holds exactly --max-clients, and has room again once they're qui
   })
 }
 
+test "a newcomer that's turned away isn't blamed on clients that are quiet" {
+  with_server("--polls 1 --window 30s --max-clients 40", () => {
+    for n in 0..16 {
+      for _ in 0..2 { _ = ask_from("kissed-{n}") }
+    }
+
+    for n in 0..24 { _ = ask_from("quiet-{n}") }
+    wait(30s)
+    since = checkpoint()
+    expect ask_from("newcomer") is none
+    expect since.was_logged("no room for") and not since.was_logged("full of active clients")
+  })
+}
+
 test "a full table is logged 20 times in a minute, however often it turns a client away" {
   with_server("--window 1h --max-clients 1", () => {
     expect ask_from("member") is some(:time(..))
