@@ -115,7 +115,7 @@ test "the table holds exactly --max-clients, and has room again once they're qui
     expect ask_from("newcomer") is none
     address = scenarios.host("newcomer").address()
     expect since.log_lines()
-      == ["no room for {address}: the table is full of active clients (see --max-clients)"]
+      == ["no room for {address}: no quiet client was found to evict (see --max-clients)"]
 
     wait(30s)
     expect ask_from("newcomer") is some(:time(..))
@@ -132,7 +132,7 @@ test "a newcomer that's turned away isn't blamed on clients that are quiet" {
     wait(30s)
     since = checkpoint()
     expect ask_from("newcomer") is none
-    expect since.was_logged("no room for") and not since.was_logged("full of active clients")
+    expect since.was_logged("no quiet client was found") and not since.was_logged("active clients")
   })
 }
 

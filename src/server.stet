@@ -161,6 +161,6 @@ fn EventLog.report(edit self, client: Addr, verdict: Verdict?, now: MonotonicTim
   }
 
   if verdict is none and @refusals.try_take(log_limit, now) is :allowed {
-    Log.line("no room for {client}: the table is full of active clients (see --max-clients)")
+    Log.line("no room for {client}: no quiet client was found to evict (see --max-clients)")
   }
 }
