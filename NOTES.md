@@ -14,7 +14,17 @@
   for all of them.
 - **What happens when the table is full and nobody in it is quiet?** Forgetting a client would give
   it a fresh allowance, so the newcomer gets no reply. It gets no kiss either, because no wait could
-  be promised. A flood from forged addresses can thus keep new clients out while it lasts.
+  be promised. A flood from forged addresses can thus keep new clients out while it lasts, and
+  for up to a drop and a window afterward.
+- **Should a newcomer always get a quiet client's place?** It looks at only 16 clients, to bound the
+  work that one datagram can cause. So behind 100 dropped clients it has to ask seven times, even if
+  the rest are quiet. An index by when each client turns quiet would cure that, for more memory.
+- **Should a duplicated or lost packet count as ignoring a kiss?** It does, so a client that obeys
+  every kiss can be dropped, and one that's kissed in every window is never forgiven. The server
+  could let off a repeat of the same timestamp, but a rude client could then hide behind one.
+- **What should `query` report if a clock is set between its samples?** It reports the one with the
+  shortest delay, even if that's from before the change and the others contradict it. It could fail
+  instead, but would need a limit on drift to tell a jump from an honest difference.
 
 ## Rules that must always hold
 1. My offset and delay are right to the nanosecond, for any timestamps in the protocol's range.
@@ -28,12 +38,11 @@
 
 ## Other rules
 - A poll during a kiss's wait ignores that kiss, even if the kiss was lost or the network duplicated
-  the poll. The server can't tell those apart.
+  the poll.
 - Ignored kisses are forgiven when a drop ends, or a whole window after the latest kiss's wait.
 - A drop never ends before the client's window opens, and polling during it doesn't extend it.
 - A kissed client keeps its place in the table for one window after its wait. If it comes back later
   than that and the table is full, it's a newcomer like any other.
-- A newcomer to a full table looks at 16 clients for a quiet one, so it may have to ask again.
 - The table is only in memory, so a restart gives every client a fresh allowance.
 - A datagram that isn't a well-formed request gets no reply, and doesn't count as a poll. The same
   goes for a request that has no sender's address, as when that's forged as `[::]:0`.
