@@ -1,4 +1,5 @@
 // These tests run the command against a scripted server, on a simulated network and clock.
+import unix
 import server/scenarios { CommandResult, run_command }
 import ./main
 import ./wire { Packet }
@@ -276,4 +277,71 @@ test "a request that can't be sent is a miss, unless the socket is broken" {
   expect take_sample(socket, edit kisses, 1) fails Error.socket_failed
   Udp.receive.answer_next(each(:closed, :malformed))
   expect take_sample(socket, edit kisses, 1) fails Error.socket_failed
+}
+
+// This machine's clocks, read to the millisecond. That takes the wobble out of the simulated wall
+// clock, so that a test can choose a sample exactly.
+data SteadyClocks {}
+
+SteadyClocks is Process {
+  fn read_clock(self, which: unix.SystemClock) -> Int { Process.read_clock(which) / ms * ms }
+
+  forward pid, user, group, identity, groups, is_alive, resource_limit, priority, host_name
+  forward program_name, program_path, system, uname, cpu_count, cpus, resource_usage
+}
+
+const ms = 1_000_000
+const hour = 3_600_000 * ms
+
+// The sample that a request is to give, in nanoseconds.
+data Reply { offset: Int, delay: Int }
+
+fn reply(offset: Int, delay: Int) -> Reply { Reply { offset, delay } }
+
+// Answers the next request after `delay`, saying that it came and went at `server_time(origin)`.
+fn answer_after(socket: net.Socket, delay: Int, server_time: fn(Timestamp) -> Timestamp) {
+  var datagram = List<u8>()
+  :ok(_, client) = Udp.receive(socket, edit datagram, 100) else panic("no request came")
+  some(:request(origin)) = wire.decode(datagram) else panic("that isn't a request")
+  _ = tasks.sleep(delay / ms * 1ms)
+  time = server_time(origin)
+  _ = Udp.reply(socket, client, wire.encode(:time(origin, time, time)))
+}
+
+fn give(socket: net.Socket, replies: [Reply]) {
+  for Reply { offset, delay } in replies {
+    answer_after(socket, delay, origin => origin + delay / 2 + offset)
+  }
+}
+
+fn query_steadily(options: Str, server: concurrent fn(net.Socket)) -> CommandResult {
+  var result = CommandResult {}
+  scenarios.run(() => with Process = SteadyClocks {} { main.main() }, autostart: false, () => {
+    socket = net.listen_udp("127.0.0.1", 9000)
+    result = tasks.all(
+      () => run_command("query --server 127.0.0.1:9000 {options}"),
+      () => tasks.limit_waits(1m, () => server(socket)),
+    ).0
+  })
+
+  result
+}
+
+// What the command gives if `best` is reported, and a clock is found to be set at these requests.
+fn report(best: Reply, samples: Int, set_at: [Int]) -> CommandResult {
+  Reply { offset, delay } = best
+  CommandResult {
+    stdout: "offset_ns {offset}\ndelay_ns {delay}\nmax_error_ns {delay / 2}\nsamples {samples}\n",
+    stderr: set_at
+      .map(
+        number => "request {number}: a clock has been set, so the earlier samples are left out\n"
+      )
+      .join(""),
+  }
+}
+
+test "a sample from before the server's clock was put right isn't reported" {
+  replies = [reply(hour, 2 * ms), reply(0, 8 * ms), reply(0, 4 * ms), reply(0, 6 * ms)]
+  expect query_steadily("", socket => give(socket, replies))
+    == report(reply(0, 4 * ms), samples: 3, set_at: [2])
 }
