@@ -327,16 +327,16 @@ fn query_steadily(options: Str, server: concurrent fn(net.Socket)) -> CommandRes
   result
 }
 
+fn clock_was_set(number: Int) -> Text {
+  "request {number}: a clock has been set, so the earlier samples are left out\n"
+}
+
 // What the command gives if `best` is reported, and a clock is found to be set at these requests.
 fn report(best: Reply, samples: Int, set_at: [Int]) -> CommandResult {
   Reply { offset, delay } = best
   CommandResult {
     stdout: "offset_ns {offset}\ndelay_ns {delay}\nmax_error_ns {delay / 2}\nsamples {samples}\n",
-    stderr: set_at
-      .map(
-        number => "request {number}: a clock has been set, so the earlier samples are left out\n"
-      )
-      .join(""),
+    stderr: set_at.map(clock_was_set).join(""),
   }
 }
 
@@ -344,4 +344,90 @@ test "a sample from before the server's clock was put right isn't reported" {
   replies = [reply(hour, 2 * ms), reply(0, 8 * ms), reply(0, 4 * ms), reply(0, 6 * ms)]
   expect query_steadily("", socket => give(socket, replies))
     == report(reply(0, 4 * ms), samples: 3, set_at: [2])
+}
+
+// What happens around one request. Small changes are near the limit, so only some are noticed.
+data Round {
+  each_way: Milliseconds,
+  is_lost: Bool,
+  change: Change,
+  is_ours: Bool,  // whether it's this machine's clock that's set, and not the server's
+}
+
+type Change = keep | ahead(Milliseconds) | behind(Milliseconds) | hour_ahead | hour_behind
+type Milliseconds = Int where 0 <= it <= 8
+
+fn Round.delay(self) -> Int { 2 * @each_way * ms }
+
+// What the change of a clock, in the pause after the request, adds to the offset.
+fn Round.step(self) -> Int {
+  match @change {
+    :keep => 0
+    :ahead(count) => count * ms
+    :behind(count) => -count * ms
+    :hour_ahead => hour
+    :hour_behind => -hour
+  }
+}
+
+fn play_rounds(socket: net.Socket, rounds: [Round]) {
+  var offset = 0
+  for round in rounds {
+    if round.is_lost {
+      var datagram = List<u8>()
+      _ = Udp.receive(socket, edit datagram, 100)
+    } else {
+      give(socket, [reply(offset, round.delay())])
+    }
+
+    _ = tasks.sleep(1ms)
+    if round.is_ours { scenarios.move_clock(-round.step() / ms * 1ms) }
+    offset += round.step()
+  }
+}
+
+// A plain model of README.md's rule, which compares each sample with every one that's kept.
+fn expected_result(rounds: [Round], interval: Int) -> CommandResult {
+  var kept = List<(Reply, Int)>(), log = "", now = 0, offset = 0
+  for i, round in rounds {
+    sent = now
+    if round.is_lost {
+      now += 1000 * ms
+      log.add("request {i + 1}: the server didn't reply\n")
+    } else {
+      now += round.delay()
+      is_set = kept.any(((earlier, earlier_sent)) => {
+        limit = earlier.delay / 2 + round.delay() / 2 + (now - earlier_sent) / 1000
+        (offset - earlier.offset).abs() > limit
+      })
+
+      if is_set {
+        kept.clear()
+        log.add(clock_was_set(i + 1))
+      }
+
+      kept.push((reply(offset, round.delay()), sent))
+    }
+
+    now += interval
+    offset += round.step()
+  }
+
+  best = kept.min_by(((earlier, _)) => earlier.delay) else return CommandResult {
+    exit_code: 1,
+    stderr: log + "error: no request gave a usable sample\n",
+  }
+
+  CommandResult { ..report(best.0, kept.size, []), stderr: log }
+}
+
+test "the report follows the rule for conflicts, whenever either clock is set and by how much" (
+  tenths: Tenths,
+  rounds: [Round; 6],
+) {
+  interval = 10 + tenths * 100
+  expect query_steadily(
+    "--requests 6 --interval {interval}ms",
+    socket => play_rounds(socket, rounds),
+  ) == expected_result(rounds, interval * ms)
 }
