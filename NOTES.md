@@ -22,9 +22,6 @@
 - **Should a duplicated or lost packet count as ignoring a kiss?** It does, so a client that obeys
   every kiss can be dropped, and one that's kissed in every window is never forgiven. The server
   could let off a repeat of the same timestamp, but a rude client could then hide behind one.
-- **What should `query` report if a clock is set between its samples?** It reports the one with the
-  shortest delay, even if that's from before the change and the others contradict it. It could fail
-  instead, but would need a limit on drift to tell a jump from an honest difference.
 
 ## Rules that must always hold
 1. My offset and delay are right to the nanosecond, for any timestamps in the protocol's range.
@@ -35,6 +32,9 @@
 6. I'm only dropped for ignoring kisses, and only for a while.
 7. The server never sends more bytes than it was sent, and never replies to a reply.
 8. Nothing that anyone sends can stop the server.
+9. I'm never shown a sample that a later one conflicts with.
+10. If neither clock is set, and their rates differ by less than a thousandth, no sample is left out
+    for a conflict.
 
 ## Other rules
 - A poll during a kiss's wait ignores that kiss, even if the kiss was lost or the network duplicated
@@ -49,6 +49,8 @@
 - With port 0 in `--listen`, the system picks a port, and the `listening on` line names it.
 - Either command stops with an error if it reads a clock that's set before 1970.
 - A sample whose timestamps contradict each other is left out, and not reported with a delay of 0.
+- The real time between two samples is measured by this machine's time since boot, which can't be
+  set, and counts any time that the machine spent asleep.
 - `query` counts a kissed or unanswered request as one of its `--requests`, and doesn't repeat it.
 - `query` obeys a kiss even if it comes after its request has timed out, but not a repeat of one.
 - After a kiss, `query` waits a thousandth longer than it was told, in case its clock runs fast.

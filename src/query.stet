@@ -4,6 +4,8 @@ import io
 import net
 import settings
 import tasks
+import unix
+import ./filter { Filter, Timed }
 import ./kisses { Kiss, Kisses }
 import ./sample { Exchange, Sample }
 import ./wall_clock
@@ -96,12 +98,12 @@ fn collect_samples(socket: net.Socket, options: Options) -> List<Sample> {
   // Every datagram that arrives is looked at for a kiss.
   claim never uses Udp except [Udp.write, receive]
 
-  // Every sample that was taken is kept, and no other.
+  // Every sample that was taken is kept, unless a clock was then found to be set, and no other.
   claim if succeeds {
-    result == take_sample.calls.filter_map(call => call.result else none)
+    result == filter.kept_of(samples_taken()).map(timed => timed.sample)
   }
 
-  var samples = List<Sample>(), kisses = Kisses.new()
+  var samples = Filter.new(), kisses = Kisses.new()
   for number in 1..=options.requests {
     invariant remembers_every_request(kisses)
     invariant covers_every_wait(kisses)
@@ -109,7 +111,7 @@ fn collect_samples(socket: net.Socket, options: Options) -> List<Sample> {
       last Clock.monotonic returned now and now >= kisses.wait_ends
     }
 
-    invariant samples == take_sample.calls.filter_map(call => call.result else none)
+    invariant samples.kept == filter.kept_of(samples_taken())
     invariant if number == 1 { Kisses.note never called }
 
     taken = tasks.limit_waits(
@@ -120,12 +122,17 @@ fn collect_samples(socket: net.Socket, options: Options) -> List<Sample> {
       none
     }
 
-    if taken is some(measured) { samples.push(measured) }
+    if taken is some(timed) and samples.add(timed) {
+      Log.line("request {number}: a clock has been set, so the earlier samples are left out")
+    }
+
     if number < options.requests and not wait_for_turn(socket, edit kisses, options) { break }
   }
 
-  samples
+  samples.kept.map(timed => timed.sample)
 }
+
+spec fn samples_taken() -> [Timed] { take_sample.calls.filter_map(call => call.result else none) }
 
 spec fn covers_every_wait(kisses: Kisses) -> Bool {
   every Kisses.note(_, _, arrived) returned noted {
@@ -171,7 +178,7 @@ fn wait_for_turn(socket: net.Socket, edit kisses: Kisses, options: Options) -> B
 }
 
 // Returns none if the request is kissed.
-fn take_sample(socket: net.Socket, edit kisses: Kisses, number: Int) -> Sample? {
+fn take_sample(socket: net.Socket, edit kisses: Kisses, number: Int) -> Timed? {
   // The request is stamped with the time, and the sample is measured from that stamp.
   claim before Udp.write(_, bytes) {
     last wall_clock.now returned now and wire.decode(bytes) == :request(now)
@@ -182,23 +189,28 @@ fn take_sample(socket: net.Socket, edit kisses: Kisses, number: Int) -> Sample? 
   }
 
   claim if succeeds {
-    last await_sample(_, _, _) returned measured and result == measured
+    last await_sample(_, _, _) returned measured and result?.sample == measured
   }
 
   claim covers_every_wait(kisses) and forgets_nothing(old kisses, kisses)
   claim remembers_every_request(kisses)
 
+  sent = real_time()
   origin = wall_clock.now()
   match Udp.write(socket, wire.encode(:request(origin))) {
     :sent => {
       kisses.add_request(origin, number)
-      await_sample(socket, edit kisses, origin)
+      measured = try await_sample(socket, edit kisses, origin)
+      Timed { sample: measured, sent, answered: real_time() }
     }
     :refused => fail Miss.unreachable
     :timed_out | :canceled => fail Miss.no_reply
     :closed | :malformed => fail Error.socket_failed
   }
 }
+
+// `Clock.monotonic` may stop while the machine is asleep, though the clocks go on drifting.
+fn real_time() -> Int { Process.read_clock(:since_boot) }
 
 // Skips whatever doesn't echo `origin`, such as a late reply to an earlier request.
 fn await_sample(socket: net.Socket, edit kisses: Kisses, origin: Timestamp) -> Sample? {

@@ -1,5 +1,4 @@
 // These tests run the command against a scripted server, on a simulated network and clock.
-import unix
 import server/scenarios { CommandResult, run_command }
 import ./main
 import ./wire { Packet }
@@ -281,10 +280,15 @@ test "a request that can't be sent is a miss, unless the socket is broken" {
 
 // This machine's clocks, read to the millisecond. That takes the wobble out of the simulated wall
 // clock, so that a test can choose a sample exactly.
-data SteadyClocks {}
+data SteadyClocks {
+  asleep_for: Int = 0,  // in the first pause, which Clock.monotonic doesn't count
+}
 
 SteadyClocks is Process {
-  fn read_clock(self, which: unix.SystemClock) -> Int { Process.read_clock(which) / ms * ms }
+  fn read_clock(self, which: unix.SystemClock) -> Int {
+    has_slept = Process.read_clock(:since_boot) > 100 * ms
+    Process.read_clock(which) / ms * ms + if has_slept { @asleep_for } else { 0 }
+  }
 
   forward pid, user, group, identity, groups, is_alive, resource_limit, priority, host_name
   forward program_name, program_path, system, uname, cpu_count, cpus, resource_usage
@@ -314,9 +318,13 @@ fn give(socket: net.Socket, replies: [Reply]) {
   }
 }
 
-fn query_steadily(options: Str, server: concurrent fn(net.Socket)) -> CommandResult {
+fn query_steadily(
+  options: Str,
+  server: concurrent fn(net.Socket),
+  clocks: SteadyClocks = SteadyClocks {},
+) -> CommandResult {
   var result = CommandResult {}
-  scenarios.run(() => with Process = SteadyClocks {} { main.main() }, autostart: false, () => {
+  scenarios.run(() => with Process = clocks { main.main() }, autostart: false, () => {
     socket = net.listen_udp("127.0.0.1", 9000)
     result = tasks.all(
       () => run_command("query --server 127.0.0.1:9000 {options}"),
@@ -344,6 +352,60 @@ test "a sample from before the server's clock was put right isn't reported" {
   replies = [reply(hour, 2 * ms), reply(0, 8 * ms), reply(0, 4 * ms), reply(0, 6 * ms)]
   expect query_steadily("", socket => give(socket, replies))
     == report(reply(0, 4 * ms), samples: 3, set_at: [2])
+}
+
+test "a sample from before this machine's clock was put right isn't reported" {
+  result = query_steadily("", socket => {
+    give(socket, [reply(hour, 2 * ms), reply(hour, 4 * ms), reply(hour, 6 * ms)])
+    _ = tasks.sleep(100ms)
+    scenarios.move_clock(1h)
+    give(socket, [reply(0, 8 * ms)])
+  })
+
+  expect result == report(reply(0, 8 * ms), samples: 1, set_at: [4])
+}
+
+test "a difference of exactly the limit isn't a conflict, but a nanosecond more is" {
+  sign = each(1, -1)
+  options = "--requests 2 --interval 990ms"
+  first = reply(0, 4 * ms)
+  expect query_steadily(options, socket => give(socket, [first, reply(sign * 6 * ms, 6 * ms)]))
+    == report(first, samples: 2, set_at: [])
+
+  beyond = reply(sign * 6_000_001, 6 * ms)
+  expect query_steadily(options, socket => give(socket, [first, beyond]))
+    == report(beyond, samples: 1, set_at: [2])
+}
+
+test "a conflict with one kept sample leaves out all of them" {
+  replies = [reply(0, 2 * ms), reply(40 * ms, 200 * ms), reply(80 * ms, 4 * ms)]
+  expect query_steadily("--requests 3", socket => give(socket, replies))
+    == report(reply(80 * ms, 4 * ms), samples: 1, set_at: [3])
+}
+
+test "a sample stays left out when the clock is set back again" {
+  replies = [reply(0, 2 * ms), reply(-hour, 4 * ms), reply(0, 8 * ms), reply(0, 6 * ms)]
+  expect query_steadily("", socket => give(socket, replies))
+    == report(reply(0, 6 * ms), samples: 2, set_at: [2, 3])
+}
+
+test "offsets from the two ends of the protocol's range conflict, and don't overflow" {
+  result = query_steadily("--requests 2", socket => {
+    answer_after(socket, 2 * ms, _ => Int.max_value())
+    answer_after(socket, 4 * ms, _ => 0)
+  })
+
+  // The simulated date halfway through the second exchange, which is 2027-03-01 09:00:00.255.
+  date = 1_803_891_600_255 * ms
+  expect result == report(reply(-date, 4 * ms), samples: 1, set_at: [2])
+}
+
+test "time that this machine spends asleep counts toward the drift that's allowed" {
+  (offset, samples) = each((3 * 1000 * ms, 2), (4 * 1000 * ms, 1))
+  clocks = SteadyClocks { asleep_for: hour }
+  result =
+    query_steadily("--requests 2", socket => give(socket, [reply(0, 0), reply(offset, 0)]), clocks)
+  expect result.stdout.lines().last() == "samples {samples}"
 }
 
 // What happens around one request. Small changes are near the limit, so only some are noticed.
