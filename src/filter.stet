@@ -1,5 +1,6 @@
 // Leaves out the samples from before a clock was set. All amounts are nanoseconds.
-import ./sample { Sample }
+import ./sample { Exchange, Sample }
+import ./wire { Timestamp }
 
 // The times are by a clock that can't be set, so the gap between two of them is real time.
 pub data Timed {
@@ -54,4 +55,57 @@ pub fn Filter.add(edit self, timed: Timed) -> Bool {
   @ceiling = if @kept.is_empty() { timed.ceiling() } else { min(@ceiling, timed.ceiling()) }
   @kept.push(timed)
   is_set
+}
+
+// A sample is only kept if all the later ones are, and none of them conflicts with it.
+pub proof fn no_later_sample_conflicts_with_a_kept_one(taken: [Timed]) {
+  spec first = taken.size - kept_of(taken).size
+  claim 0 <= first and kept_of(taken) == taken[first..]
+  claim every i in first..taken.size {
+    every j in i + 1..taken.size { not conflicts(taken[i], taken[j]) }
+  }
+
+  if taken.size > 0 {
+    no_later_sample_conflicts_with_a_kept_one(taken[..taken.size - 1])
+  }
+}
+
+pub proof fn nothing_is_left_out_without_a_conflict(taken: [Timed]) {
+  require every i in 0..taken.size {
+    every j in i + 1..taken.size { not conflicts(taken[i], taken[j]) }
+  }
+
+  claim kept_of(taken) == taken
+
+  if taken.size > 0 {
+    nothing_is_left_out_without_a_conflict(taken[..taken.size - 1])
+  }
+}
+
+// What really happened in an exchange. `got` and `replied` are what this machine's clock read at
+// the moments when the server read its own.
+pub data Truth { exchange: Exchange, got: Timestamp, replied: Timestamp }
+
+spec fn Truth.gave(self, timed: Timed) -> Bool {
+  sample.measure(@exchange) == timed.sample
+    and @exchange.origin <= @got <= @replied <= @exchange.arrived
+}
+
+// Whether the two clocks moved on by the same amount, to within a thousandth.
+spec fn kept_pace(ours: Int, servers: Int) -> Bool { 1000 * (servers - ours).abs() <= ours.abs() }
+
+// Clocks that only drift never give a conflict, however the network splits either delay.
+pub proof fn drift_is_no_conflict(earlier: Timed, later: Timed, first: Truth, second: Truth) {
+  require first.gave(earlier), second.gave(later), first.exchange.arrived <= second.exchange.origin
+  require later.answered - earlier.sent >= second.exchange.arrived - first.exchange.origin
+  require kept_pace(
+    second.replied - first.got,
+    second.exchange.transmitted - first.exchange.received,
+  )
+  require kept_pace(
+    second.got - first.replied,
+    second.exchange.received - first.exchange.transmitted,
+  )
+
+  claim not conflicts(earlier, later)
 }

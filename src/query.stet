@@ -192,6 +192,13 @@ fn take_sample(socket: net.Socket, edit kisses: Kisses, number: Int) -> Timed? {
     last await_sample(_, _, _) returned measured and result?.sample == measured
   }
 
+  // Its real times are read before that stamp and after the reply's, so they span the exchange.
+  claim before real_time() { wall_clock.now never called or await_sample returned _ }
+  claim before await_sample(_, _, _) { real_time.calls.size == 1 }
+  claim if succeeds and result is some(timed) {
+    real_time.calls.map(call => call.result) == [timed.sent, timed.answered]
+  }
+
   claim covers_every_wait(kisses) and forgets_nothing(old kisses, kisses)
   claim remembers_every_request(kisses)
 
