@@ -92,6 +92,13 @@ fn collect_samples(socket: net.Socket, options: Options) -> List<Sample> {
     }
   }
 
+  // A kiss over --max-wait ends the polling, whatever other kisses come.
+  claim before Udp.write(_, _) {
+    every Kisses.note(_, _, _) returned noted {
+      if noted is some(kiss) { kiss.wait <= options.max_wait }
+    }
+  }
+
   // No request is forgotten, so its kiss is noted however late that comes.
   claim before Kisses.note(kisses, _, _) { remembers_every_request(kisses) }
 
@@ -108,7 +115,9 @@ fn collect_samples(socket: net.Socket, options: Options) -> List<Sample> {
     invariant remembers_every_request(kisses)
     invariant covers_every_wait(kisses)
     invariant if number > 1 {
-      last Clock.monotonic returned now and now >= kisses.wait_ends
+      last Clock.monotonic returned now
+        and now >= kisses.wait_ends
+        and kisses.longest_wait <= options.max_wait
     }
 
     invariant samples.kept == filter.kept_of(samples_taken())
@@ -136,7 +145,9 @@ spec fn samples_taken() -> [Timed] { take_sample.calls.filter_map(call => call.r
 
 spec fn covers_every_wait(kisses: Kisses) -> Bool {
   every Kisses.note(_, _, arrived) returned noted {
-    if noted is some(kiss) { kisses.wait_ends >= arrived + kiss.wait }
+    if noted is some(kiss) {
+      kisses.wait_ends >= arrived + kiss.wait and kisses.longest_wait >= kiss.wait
+    }
   }
 }
 
@@ -149,15 +160,18 @@ spec fn remembers_every_request(kisses: Kisses) -> Bool {
 }
 
 spec fn forgets_nothing(earlier: Kisses, later: Kisses) -> Bool {
-  later.wait_ends >= earlier.wait_ends and every origin: Timestamp {
-    if earlier.requests.has(origin) { later.requests.has(origin) }
-  }
+  later.wait_ends >= earlier.wait_ends
+    and later.longest_wait >= earlier.longest_wait
+    and every origin: Timestamp {
+      if earlier.requests.has(origin) { later.requests.has(origin) }
+    }
 }
 
 // Waits until the next request may be sent, or returns false if a kiss asks for too long a wait.
 // It listens instead of sleeping, since a kiss can come after its request has timed out.
 fn wait_for_turn(socket: net.Socket, edit kisses: Kisses, options: Options) -> Bool {
   claim covers_every_wait(kisses) and forgets_nothing(old kisses, kisses)
+  claim if succeeds { result == (kisses.longest_wait <= options.max_wait) }
   claim if succeeds and result {
     last Clock.monotonic returned now and now >= kisses.wait_ends
   }

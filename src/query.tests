@@ -173,6 +173,37 @@ test "a late kiss that asks for too long a wait ends the polling at once" {
   expect visits.size == 1 and result.exit_code == 1
 }
 
+// Lets request 1 time out, and kisses it and then request 2 as soon as that one comes.
+fn kiss_both(socket: net.Socket, first_wait: Duration, second_wait: Duration) -> List<Visit> {
+  var visits = List<Visit>(), kisses = List<Packet>()
+  loop {
+    var datagram = List<u8>()
+    :ok(_, client) = Udp.receive(socket, edit datagram, 100) else return visits
+    some(:request(origin)) = wire.decode(datagram) else panic("that isn't a request")
+    visits.push(Visit { at: Clock.monotonic() })
+    kisses.push(
+      :kiss(origin, (if visits.size == 1 { first_wait } else { second_wait }).micros() * 1000)
+    )
+    if visits.size == 2 {
+      for kiss in kisses { _ = Udp.reply(socket, client, wire.encode(kiss)) }
+    }
+  }
+}
+
+test "a kiss over --max-wait ends the polling at once, whatever other kiss comes" {
+  (first_wait, second_wait) = each((11s, 1s), (1s, 11s))
+  scenarios.run(main.main, autostart: false, () => {
+    socket = net.listen_udp("127.0.0.1", 9000)
+    ((result, ended), visits) = tasks.all(
+      () => (run_command("query --server 127.0.0.1:9000 --requests 3"), Clock.monotonic()),
+      () => tasks.limit_waits(1m, () => kiss_both(socket, first_wait, second_wait)),
+    )
+
+    expect visits.size == 2 and result.exit_code == 1
+    expect ended == visits[1].at
+  })
+}
+
 test "a late kiss doesn't cost the request that's under way its sample" {
   (result, _) = query("--requests 2", [:kiss_after(1500ms, wait: 1ms), instant])
   expect result.stdout.lines().last() == "samples 1"
