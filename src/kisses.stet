@@ -32,6 +32,10 @@ pub fn Kisses.note(edit self, datagram: [u8], now: MonotonicTime) -> Kiss? {
     result is none
   }
 
+  // Waits don't add up. A kiss holds us up for no more than its own wait, and a thousandth of that.
+  claim @wait_ends == old @wait_ends
+    or result is some(kiss) and 1000 * (@wait_ends - now).micros() <= 1001 * kiss.wait.micros()
+
   // No other request is affected.
   claim every origin: Timestamp {
     @requests.get(origin) == (old @requests).get(origin)

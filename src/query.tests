@@ -204,6 +204,12 @@ test "a kiss over --max-wait ends the polling at once, whatever other kiss comes
   })
 }
 
+test "waits that overlap don't add up" {
+  (first_wait, second_wait) = each((5s, 3s), (3s, 5s))
+  (_, visits) = query_server("--requests 3", socket => kiss_both(socket, first_wait, second_wait))
+  expect visits[2].at - visits[1].at == 5005ms
+}
+
 test "a late kiss doesn't cost the request that's under way its sample" {
   (result, _) = query("--requests 2", [:kiss_after(1500ms, wait: 1ms), instant])
   expect result.stdout.lines().last() == "samples 1"
