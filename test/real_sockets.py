@@ -51,6 +51,14 @@ def ask(sock, origin=2**63 - 1, timeout=10):
     return kind, first, second
 
 
+def query(*options):
+    """Returns the report's figures by name, and standard error."""
+    command = [PROGRAM, "query", "--server", ADDRESS, *options]
+    result = subprocess.run(command, capture_output=True, text=True, check=True)
+    lines = map(str.split, result.stdout.splitlines())
+    return {name: int(value) for name, value in lines}, result.stderr
+
+
 def test_times_are_this_machines():
     with server(), client(0) as sock:
         for junk in [b"", request(1)[:-1], request(1) + bytes(65_507 - PACKET.size)]:
@@ -60,9 +68,29 @@ def test_times_are_this_machines():
         assert kind == b"T" and before <= received <= transmitted <= time.time_ns()
 
         # Both ends read the same clock, so the true offset is 0.
-        output = subprocess.check_output([PROGRAM, "query", "--server", ADDRESS], text=True)
-        report = {name: int(value) for name, value in map(str.split, output.splitlines())}
+        report, _ = query()
         assert abs(report["offset_ns"]) <= report["max_error_ns"] <= report["delay_ns"]
+
+
+def test_a_server_whose_clock_is_put_right():
+    def answer(sock):
+        for error in [3600 * 10**9, 0, 0, 0]:
+            datagram, peer = sock.recvfrom(100)
+            now = time.time_ns() + error
+            sock.sendto(PACKET.pack(b"TS\x01", b"T", PACKET.unpack(datagram)[2], now, now), peer)
+
+    with socket.socket(socket.AF_INET, socket.SOCK_DGRAM) as sock:
+        sock.bind(SERVER)
+        threading.Thread(target=answer, args=[sock], daemon=True).start()
+        report, log = query("--interval", "20ms", "--timeout", "10s")
+    assert abs(report["offset_ns"]) <= report["max_error_ns"] and report["samples"] == 3
+    assert log == "request 2: a clock has been set, so the earlier samples are left out\n"
+
+
+def test_a_long_run_keeps_every_sample():
+    with server("--polls", "4096", "--window", "1ms"):
+        report, log = query("--requests", "100000", "--interval", "0s", "--timeout", "10s")
+    assert (report["samples"], log) == (100_000, "")
 
 
 def test_a_kiss_is_long_enough():
@@ -108,6 +136,8 @@ def test_a_flood_does_not_hold_up_a_shutdown():
 
 
 test_times_are_this_machines()
+test_a_server_whose_clock_is_put_right()
+test_a_long_run_keeps_every_sample()
 test_a_kiss_is_long_enough()
 test_the_largest_window()
 test_a_full_table()
