@@ -1,27 +1,7 @@
 # Notes
 
 ## Open questions
-- **What is a kiss's interval?** SPEC.md calls it both "the minimum poll interval" and "the minimum
-  interval it must wait". We send the time left until this client will be answered, since the
-  operator's average interval could be shorter than that wait.
-- **How can a kiss be long enough, if the client may yet be dropped?** A kiss gives the wait for a
-  client that obeys it. A drop begins with a last kiss that names its whole length, so the latest
-  kiss is always true, though an earlier one that was ignored may not be.
-- **What is one client?** We take it to be one IP address, whatever the port. Otherwise a new socket
-  would get a new allowance. Machines behind one NAT therefore share an allowance, and a machine
-  with several addresses has several.
-- **Does each client have its own limit?** Each has its own window, but the operator sets one size
-  for all of them.
-- **What happens when the table is full and nobody in it is quiet?** Forgetting a client would give
-  it a fresh allowance, so the newcomer gets no reply. It gets no kiss either, because no wait could
-  be promised. A flood from forged addresses can thus keep new clients out while it lasts, and
-  for up to a drop and a window afterward.
-- **Should a newcomer always get a quiet client's place?** It looks at only 16 clients, to bound the
-  work that one datagram can cause. So behind 100 dropped clients it has to ask seven times, even if
-  the rest are quiet. An index by when each client turns quiet would cure that, for more memory.
-- **Should a duplicated or lost packet count as ignoring a kiss?** It does, so a client that obeys
-  every kiss can be dropped, and one that's kissed in every window is never forgiven. The server
-  could let off a repeat of the same timestamp, but a rude client could then hide behind one.
+None.
 
 ## Rules that must always hold
 1. My offset and delay are right to the nanosecond, for any timestamps in the protocol's range.
@@ -37,10 +17,18 @@
     for a conflict.
 
 ## Other rules
+- A client is one IP address, whatever the port. Machines behind one NAT share an allowance, and a
+  machine with several addresses has several.
+- Each client has its own window, but the options set one limit for all of them.
+- A kiss names the time left until its client will be answered. A drop begins with a last kiss that
+  names its whole length, so the latest kiss is always true, though one that was ignored may not be.
 - A poll during a kiss's wait ignores that kiss, even if the kiss was lost or the network duplicated
-  the poll.
+  the poll. So a client that obeys every kiss that reaches it can still be dropped.
 - Ignored kisses are forgiven when a drop ends, or a whole window after the latest kiss's wait.
 - A drop never ends before the client's window opens, and polling during it doesn't extend it.
+- A newcomer to a full table looks at 16 clients. If none of those is quiet, it gets no reply, not
+  even a kiss, however many others are. So a flood from forged addresses can keep new clients out
+  while it lasts, and for up to a drop and a window afterward.
 - A kissed client keeps its place in the table for one window after its wait. If it comes back later
   than that and the table is full, it's a newcomer like any other.
 - The table is only in memory, so a restart gives every client a fresh allowance.
