@@ -6,7 +6,8 @@ None.
 ## Rules that must always hold
 1. My offset and delay are right to the nanosecond, for any timestamps in the protocol's range.
 2. I'm never shown a negative delay.
-3. No client is sent the time more often than its poll window allows.
+3. No client is sent the time more often than its poll window allows. Each answer counts for the
+   length of the window that it was sent under.
 4. If I come back when my latest kiss told me to, I'm sent the time.
 5. Every reply echoes my request's transmit timestamp exactly.
 6. I'm only dropped for ignoring kisses, and only for a while.
@@ -15,16 +16,28 @@ None.
 9. I'm never shown a sample that a later one conflicts with.
 10. If neither clock is set, and their rates differ by less than a thousandth, no sample is left out
     for a conflict.
+11. A refused address is sent nothing, unless it's still under the limit of an earlier kiss.
+12. No change of the limits file gives me a fresh allowance, or keeps the time from me if I come back
+    when my kiss said.
+13. A bad limits file never stops a running server, or changes any limit.
 
 ## Other rules
 - A client is one IP address, whatever the port. Machines behind one NAT share an allowance, and a
   machine with several addresses has several.
-- Each client has its own window, but the options set one limit for all of them.
+- Each client has its own allowance. Its limit comes from the smallest network in `--limits` that
+  holds it, and from the options for whatever that line leaves out.
+- A kissed client stays wholly under the limit that it was kissed under, even if it's now refused,
+  up to and including its next answer with the time, or until a whole window after its wait.
+- A refused request doesn't count, takes no place in the table, and does nothing to keep one.
+- A good limits file is taken whole within 2 seconds of a change. A bad or missing one is logged
+  once, until it changes again.
 - A kiss names the time left until its client will be answered. A drop begins with a last kiss that
   names its whole length, so the latest kiss is always true, though one that was ignored may not be.
 - A poll during a kiss's wait ignores that kiss, even if the kiss was lost or the network duplicated
   the poll. So a client that obeys every kiss that reaches it can still be dropped.
-- Ignored kisses are forgiven when a drop ends, or a whole window after the latest kiss's wait.
+- Ignored kisses are forgiven when a drop ends, or a whole window after the latest kiss's wait. That's
+  the window that the kiss was sent under. They carry over a change of limits, and if they already
+  reach a lowered `drop-after`, it's the next ignored kiss that drops the client.
 - A drop never ends before the client's window opens, and polling during it doesn't extend it.
 - A newcomer to a full table looks at 16 clients. If none of those is quiet, it gets no reply, not
   even a kiss, however many others are. So a flood from forged addresses can keep new clients out
