@@ -1,12 +1,12 @@
 // Decides how to answer one client, by how often it has been asking.
-import rate_limit { Window, WindowLimit, micros_of }
+import rate_limit { micros_of }
+import ./answers { Answers }
 import ./history { History }
 
-// These are the most that a Window can count exactly.
 pub type Polls = Int where 1 <= it <= 4096
 pub type Period = Duration where 0s < it <= 8784h, "has to be over 0s, and at most 366 days"
 
-// About 9,000 years on the monotonic clock, which is as far as a Window's waits are exact.
+// About 9,000 years on the monotonic clock, which leaves room to add any wait exactly.
 pub const end_of_time = MonotonicTime.distant_future() - (1 << 58) * 1us
 
 pub type Patience = Int where it >= 1
@@ -15,14 +15,12 @@ pub type Patience = Int where it >= 1
 // ignores `drop_after` kisses is dropped for `drop_for`.
 pub data Policy { polls: Polls, window: Period, drop_after: Patience, drop_for: Period }
 
-fn Policy.limit(self) -> WindowLimit { WindowLimit { n: @polls, per: @window, exact: @polls } }
-
 // A drop begins with a kiss that names its length. Without that, the client's latest kiss would
 // promise an answer too soon.
 pub type Verdict = time | kiss(wait: Duration) | last_kiss(wait: Duration) | silence
 
 pub type Pace {
-  answers: Window = Window.new(),
+  answers: Answers = Answers.new(),
 
   // When the wait that the latest kiss named is over. A poll before then ignores that kiss.
   wait_ends: MonotonicTime = MonotonicTime.distant_past(),
@@ -32,12 +30,10 @@ pub type Pace {
 // Whether this is a true summary, at `now`, of a client with that history.
 pub spec fn Pace.sums_up(self, history: History, policy: Policy, now: Int) -> Bool {
   ends = micros_of(@wait_ends)
-  @answers.is_well_formed(policy.limit())
-    and @answers.last_seen_micros() <= now
-    and ends <= now + max(policy.window, policy.drop_for).micros()
+  ends <= now + max(policy.window, policy.drop_for).micros()
     and (every later: Int {
       if later >= now {
-        @answers.used_at(policy.limit(), later) == history.answers_in_window(policy, later)
+        @answers.count_at(later) == history.answers_in_window(policy, later)
       }
     })
     and (@has_been_dropped(policy) or @ignored_kisses <= history.ignored)
@@ -76,38 +72,14 @@ pub fn Pace.poll(edit self, policy: Policy, now: MonotonicTime) -> Verdict {
 
   if now < @wait_ends { return @poll_too_soon(policy, now) }
   if @has_been_dropped(policy) or @is_forgiven(policy, now) { @ignored_kisses = 0 }
-  spec before = @answers
-  spec limit = policy.limit()
-  decision = @answers.try_take(policy.limit(), now)
-  proof rate_limit.take_keeps_well_formed(before, @answers, limit, now, 1)
-  prove every later: Int {
-    if before.is_well_formed(limit) and before.last_seen_micros() <= at <= later {
-      @answers.used_at(limit, later)
-        == before.used_at(limit, later)
-          + if decision is :allowed and later - at < policy.window.micros() { 1 } else { 0 }
-    }
-  } by {
-    rate_limit.take_counts_once(before, @answers, limit, now, 1, later)
+  room_at = @answers.fewer_from(policy.polls)
+  if now < room_at {
+    @wait_ends = room_at
+    return :kiss(room_at - now)
   }
 
-  prove every later: Int {
-    if before.is_well_formed(limit)
-        and before.last_seen_micros() <= at
-        and decision is :wait(wait) {
-      0s < wait <= policy.window
-        and if later >= at + wait.micros() { before.used_at(limit, later) < policy.polls }
-    }
-  } by {
-    rate_limit.wait_is_shortest(before, limit, now, 1, later)
-  }
-
-  match decision {
-    :allowed => :time
-    :wait(wait) => {
-      @wait_ends = now + wait
-      :kiss(wait)
-    }
-  }
+  @answers.add(now, now + policy.window)
+  :time
 }
 
 fn Pace.poll_too_soon(edit self, policy: Policy, now: MonotonicTime) -> Verdict {
@@ -137,13 +109,5 @@ pub fn Pace.is_quiet(self, policy: Policy, now: MonotonicTime) -> Bool {
     }
   }
 
-  prove every later: Int {
-    if later >= micros_of(now) and @answers.is_idle_at(policy.limit(), micros_of(now)) {
-      @answers.used_at(policy.limit(), later) == 0
-    }
-  } by {
-    rate_limit.idle_stays_idle(@answers, policy.limit(), micros_of(now), later)
-  }
-
-  @answers.is_idle(policy.limit(), now) and @is_forgiven(policy, now)
+  now >= @answers.fewer_from(1) and @is_forgiven(policy, now)
 }

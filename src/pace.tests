@@ -73,3 +73,33 @@ test "ignored kisses add up across windows, until a whole window passes without 
     == [:time, :kiss(9s + 1us), :last_kiss(60s)]
   expect verdicts(one_in_ten, two_ignored + [19s, 20s, 21s])[4..] == [:time, :kiss(9s), :kiss(8s)]
 }
+
+// The verdicts for a new client that polls at each of these times, under the policy beside it.
+fn verdicts_under(polls: [(Policy, Duration)]) -> List<Verdict> {
+  start = Clock.monotonic()
+  var pace = Pace.new(), all = List<Verdict>()
+  for (policy, time) in polls { all.push(pace.poll(policy, start + time)) }
+  all
+}
+
+fn under(policy: Policy, times: [Duration]) -> List<(Policy, Duration)> {
+  times.map(time => (policy, time))
+}
+
+test "an answer counts for the window that it was sent under" {
+  four_a_minute = Policy { ..two_in_ten, polls: 4, window: 60s }
+  expect verdicts_under(under(four_a_minute, [0s, 10s, 20s]) + under(two_in_ten, [30s, 70s, 71s]))
+    == [:time, :time, :time, :kiss(40s), :time, :kiss(9s)]
+}
+
+test "a later answer under a shorter window stops counting first" {
+  one_a_minute = Policy { ..one_in_ten, window: 60s }
+  expect verdicts_under(under(one_a_minute, [0s]) + under(two_in_ten, [1s, 2s, 11s, 12s]))
+    == [:time, :time, :kiss(9s), :time, :kiss(9s)]
+}
+
+test "a longer window doesn't bring back an answer that has stopped counting" {
+  one_a_minute = Policy { ..one_in_ten, window: 60s }
+  expect verdicts_under(under(one_in_ten, [0s]) + under(one_a_minute, [10s, 11s]))
+    == [:time, :time, :kiss(59s)]
+}
