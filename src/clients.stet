@@ -141,7 +141,7 @@ fn Clients.evict_oldest_if_quiet(edit self) -> Bool {
     lru.value_of_after_remove(rest, full, client, other)
   }
 
-  if pace.is_quiet(@policy, @latest_poll) { return true }
+  if pace.is_quiet(@latest_poll) { return true }
 
   _ = @paces.put(client, pace, weight: 0)
   prove every other: Addr {

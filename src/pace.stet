@@ -21,26 +21,32 @@ pub type Verdict = time | kiss(wait: Duration) | last_kiss(wait: Duration) | sil
 
 pub type Pace {
   answers: Answers = Answers.new(),
-
-  // When the wait that the latest kiss named is over. A poll before then ignores that kiss.
-  wait_ends: MonotonicTime = MonotonicTime.distant_past(),
+  latest_kiss: Kiss? = none,
   ignored_kisses: Int = 0,
 }
 
+data Kiss {
+  policy: Policy,             // the one that it was sent under
+  wait_ends: MonotonicTime,   // a poll before then ignores it
+  is_last: Bool = false,      // whether it began a drop
+  is_answered: Bool = false,  // whether the client has been sent the time since
+}
+
+fn Kiss.has_lapsed(self, now: MonotonicTime) -> Bool { now >= @wait_ends + @policy.window }
+
 // Whether this is a true summary, at `now`, of a client with that history.
 pub spec fn Pace.sums_up(self, history: History, policy: Policy, now: Int) -> Bool {
-  ends = micros_of(@wait_ends)
+  ends = micros_of(@latest_kiss?.wait_ends else MonotonicTime.distant_past())
   ends <= now + max(policy.window, policy.drop_for).micros()
     and (every later: Int {
       if later >= now {
         @answers.count_at(later) == history.answers_in_window(policy, later)
       }
     })
-    and (@has_been_dropped(policy) or @ignored_kisses <= history.ignored)
+    and @ignored_kisses <= history.ignored
     and @ignored_kisses >= 0
     and (if history.is_told_to_wait(now) {
-      @has_been_dropped(policy) == history.is_dropped
-        and @ignored_kisses >= history.ignored_in_a_row
+      @latest_kiss?.is_last == history.is_dropped and @ignored_kisses >= history.ignored_in_a_row
     })
     and match history.due {
       none => ends <= now
@@ -61,53 +67,66 @@ pub fn Pace.new() -> Pace {
   Pace {}
 }
 
-pub fn Pace.poll(edit self, policy: Policy, now: MonotonicTime) -> Verdict {
+// The policy of a kiss that the client is still under, whatever has changed since.
+pub fn Pace.held_policy(self, now: MonotonicTime) -> Policy? {
+  kiss = try @latest_kiss
+  if kiss.is_answered or kiss.has_lapsed(now) { none } else { kiss.policy }
+}
+
+// `present` is the client's policy, unless it's still under that of a kiss.
+pub fn Pace.poll(edit self, present: Policy, now: MonotonicTime) -> Verdict {
   require now <= end_of_time
   spec at = micros_of(now)
   claim every history: History {
-    if (old self).sums_up(history, policy, at) {
-      history.is_fair(result, policy, at) and @sums_up(history.after(result, at), policy, at)
+    if (old self).sums_up(history, present, at) {
+      history.is_fair(result, present, at) and @sums_up(history.after(result, at), present, at)
     }
   }
 
-  if now < @wait_ends { return @poll_too_soon(policy, now) }
-  if @has_been_dropped(policy) or @is_forgiven(policy, now) { @ignored_kisses = 0 }
+  if @latest_kiss is some(kiss) and now < kiss.wait_ends { return @ignore(kiss, now) }
+  if @is_forgiven(now) { @ignored_kisses = 0 }
+  policy = @held_policy(now) else present
   room_at = @answers.fewer_from(policy.polls)
   if now < room_at {
-    @wait_ends = room_at
+    @latest_kiss = Kiss { policy, wait_ends: room_at }
     return :kiss(room_at - now)
   }
 
   @answers.add(now, now + policy.window)
+  if edit @latest_kiss is some(kiss) { kiss.is_answered = true }
   :time
 }
 
-fn Pace.poll_too_soon(edit self, policy: Policy, now: MonotonicTime) -> Verdict {
-  if @has_been_dropped(policy) { return :silence }
-  @ignored_kisses += 1
-  if not @has_been_dropped(policy) { return :kiss(@wait_ends - now) }
+// Answers a poll that comes during the kiss's wait.
+fn Pace.ignore(edit self, kiss: Kiss, now: MonotonicTime) -> Verdict {
+  if kiss.is_last { return :silence }
+  if @ignored_kisses < kiss.policy.drop_after - 1 {
+    @ignored_kisses += 1
+    return :kiss(kiss.wait_ends - now)
+  }
 
   // The window may open later than a short drop would end.
-  @wait_ends = max(@wait_ends, now + policy.drop_for)
-  :last_kiss(@wait_ends - now)
+  wait_ends = max(kiss.wait_ends, now + kiss.policy.drop_for)
+  @latest_kiss = Kiss { policy: kiss.policy, wait_ends, is_last: true }
+  @ignored_kisses = 0
+  :last_kiss(wait_ends - now)
 }
 
-fn Pace.has_been_dropped(self, policy: Policy) -> Bool { @ignored_kisses >= policy.drop_after }
-
 // Being sent the time isn't enough, since a client that ignores every kiss gets that once a window.
-fn Pace.is_forgiven(self, policy: Policy, now: MonotonicTime) -> Bool {
-  now >= @wait_ends + policy.window
+fn Pace.is_forgiven(self, now: MonotonicTime) -> Bool {
+  kiss = @latest_kiss else return true
+  kiss.has_lapsed(now)
 }
 
 // Whether the client would be treated just like a new one, and so can be forgotten. One that was
 // kissed thus keeps its place for a window after its wait, and won't find the table full.
-pub fn Pace.is_quiet(self, policy: Policy, now: MonotonicTime) -> Bool {
+pub fn Pace.is_quiet(self, now: MonotonicTime) -> Bool {
   require now <= end_of_time
-  claim every history: History {
+  claim every history: History, policy: Policy {
     if result and @sums_up(history, policy, micros_of(now)) {
       history.has_lapsed(policy, micros_of(now))
     }
   }
 
-  now >= @answers.fewer_from(1) and @is_forgiven(policy, now)
+  now >= @answers.fewer_from(1) and @is_forgiven(now)
 }

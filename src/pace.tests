@@ -29,12 +29,12 @@ test "a client is quiet a window after its last answer, or after its kiss's wait
   start = Clock.monotonic()
   var pace = Pace.new()
   for _ in 0..2 { _ = pace.poll(two_in_ten, start) }
-  expect not pace.is_quiet(two_in_ten, start + 10s - 1us)
-  expect pace.is_quiet(two_in_ten, start + 10s)
+  expect not pace.is_quiet(start + 10s - 1us)
+  expect pace.is_quiet(start + 10s)
 
   expect pace.poll(two_in_ten, start + 1s) == :kiss(9s)
-  expect not pace.is_quiet(two_in_ten, start + 20s - 1us)
-  expect pace.is_quiet(two_in_ten, start + 20s)
+  expect not pace.is_quiet(start + 20s - 1us)
+  expect pace.is_quiet(start + 20s)
 }
 
 test "a client that keeps ignoring kisses is told of its drop, which more polls don't extend" {
@@ -102,4 +102,36 @@ test "a longer window doesn't bring back an answer that has stopped counting" {
   one_a_minute = Policy { ..one_in_ten, window: 60s }
   expect verdicts_under(under(one_in_ten, [0s]) + under(one_a_minute, [10s, 11s]))
     == [:time, :time, :kiss(59s)]
+}
+
+test "a kissed client stays under its policy up to and including its next answer" {
+  one_a_minute = Policy { ..one_in_ten, window: 60s }
+  polls = under(two_in_ten, [0s, 1s, 2s]) + under(one_a_minute, [10s, 12s, 20s, 21s])
+  expect verdicts_under(polls) == [:time, :time, :kiss(8s), :time, :kiss(8s), :time, :kiss(59s)]
+}
+
+test "a kissed client that stays away is let go a window after its wait" {
+  kissed = under(one_in_ten, [0s, 1s])
+  one_a_minute = Policy { ..one_in_ten, window: 60s }
+  expect verdicts_under(kissed + under(one_a_minute, [20s - 1us, 20s])).last() == :kiss(10s - 1us)
+  expect verdicts_under(kissed + under(one_a_minute, [20s, 20s])).last() == :kiss(60s)
+}
+
+test "ignored kisses carry over to a lower drop-after, and a drop outlasts a higher limit" {
+  patient = Policy { ..one_in_ten, drop_after: 4 }
+  strict = Policy { ..one_in_ten, drop_after: 2, drop_for: 50s }
+  generous = Policy { ..patient, polls: 100 }
+  polls = under(patient, [0s, 1s, 2s, 3s, 4s])
+    + under(strict, [10s, 11s, 12s])
+    + under(generous, [30s, 62s])
+  expect verdicts_under(polls)[4..]
+    == [:kiss(6s), :time, :kiss(9s), :last_kiss(50s), :silence, :time]
+}
+
+test "ignored kisses are forgiven by the window that the latest kiss was sent under" {
+  two_ignored = under(one_in_ten, [0s, 1s, 2s, 3s])
+  changed = Policy { ..one_in_ten, window: each(5s, 60s) }
+  expect verdicts_under(two_ignored + under(changed, [19s, 20s - 1us, 21s])).last()
+    == :last_kiss(60s)
+  expect verdicts_under(two_ignored + under(changed, [19s, 20s, 21s])).last() == :kiss(8s)
 }
