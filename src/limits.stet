@@ -1,0 +1,86 @@
+// What a limits file says, and which of its lines a client goes by. README.md has the format.
+import addr { Addr, Net, Table }
+import cli
+import ./pace { Patience, Period, Polls }
+
+pub data Settings is cli.Cli {
+  polls: Polls? = none,
+  window: Period? = none,
+  drop_after: Patience? = none,
+  drop_for: Period? = none,
+}
+
+pub type Rule = allow(Settings) | refuse
+
+pub data Line { number: Int, rule: Rule }
+
+pub type Limits { lines: Table<Line> = Table.new() }
+
+pub fn Limits.empty() -> Limits { Limits {} }
+
+// The line with the smallest network that holds the client.
+pub fn Limits.line_for(self, client: Addr) -> Line? { @lines.longest_match(client) }
+
+pub data BadLine { number: Int, problem: LogLine }
+
+const blank = ascii_set(" \t")
+
+// A comment can be in any encoding. Elsewhere, what isn't UTF-8 makes its word a bad one.
+pub fn parse(contents: [u8]) -> Limits {
+  var limits = Limits {}
+  text = contents.utf8_lossy()
+  for index, line in text.lines() {
+    number = index + 1
+    words = line.cut('#').0.split_in(blank).filter(word => not word.is_empty())
+    if words.is_empty() { continue }
+    network = parse_network(words[0], number)
+    rule = parse_rule(words[1..], number)
+    if limits.lines.put(network, Line { number, rule }) is some(earlier) {
+      fail BadLine { number, problem: "the network {words[0]} is already on line {earlier.number}" }
+    }
+  }
+
+  limits
+}
+
+fn parse_network(word: Str, number: Int) -> Net {
+  network = addr.parse_net(word) else {
+    if addr.parse_net_masked(word) is some(masked) {
+      fail BadLine { number, problem: "{word} has bits set after its prefix, unlike {masked}" }
+    }
+
+    fail BadLine { number, problem: "{word} isn't an IP address or a network" }
+  }
+
+  if network.first.unmapped() != network.first {
+    fail BadLine { number, problem: "{word} is IPv4-mapped, so write it as IPv4" }
+  }
+
+  network
+}
+
+fn parse_rule(words: [Str], number: Int) -> Rule {
+  if words is ["refuse"] { return :refuse }
+  for index, word in words {
+    if word == "refuse" { fail BadLine { number, problem: "refuse has to be alone" } }
+    (name, value) = word.cut('=')
+    if value is none or name is not ("polls" | "window" | "drop-after" | "drop-for") {
+      fail BadLine {
+        number,
+        problem: "{word} isn't refuse, polls=N, window=TIME, drop-after=N or drop-for=TIME",
+      }
+    }
+
+    if words[..index].any(earlier => earlier.cut('=').0 == name) {
+      fail BadLine { number, problem: "{name} is given twice" }
+    }
+  }
+
+  // Reading the settings as options keeps them to exactly what those take.
+  options = words.map(word => "--{word}")
+  settings = cli.parse<Settings>("timesync", options.map(option => option[..])) catch e {
+    fail BadLine { number, problem: "{e}" }
+  }
+
+  :allow(settings)
+}
