@@ -3,13 +3,15 @@ must only panic explicitly
 
 import cli
 import ./clients { Clients }
+import ./explain
 import ./query
 import ./server
 
 // Keeps an office's clocks together over UDP.
 type Command =
-  | serve(server.Options)  // tell clients the time
-  | query(query.Options)   // ask a server how far off this machine's clock is
+  | serve(server.Options)     // tell clients the time
+  | query(query.Options)      // ask a server how far off this machine's clock is
+  | explain(explain.Options)  // say which line of a limits file an address goes by
 
 Command is cli.Cli
 
@@ -33,10 +35,11 @@ claim before Clients.poll(table, _, _) {
     and table.policy.drop_for == options.drop_for
 }
 
-// The exit code is 2 for a bad option, and 1 for any other failure.
+// The exit code is 2 for a bad option or limits file, and 1 for any other failure.
 pub fn main() {
   match cli.read<Command>("timesync") {
     :serve(options) => server.run(options)
     :query(options) => query.run(options)
+    :explain(options) => explain.run(options)
   }
 }

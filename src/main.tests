@@ -1,7 +1,10 @@
 // These tests run the real main on a simulated network and clock.
 import net
 import tasks
-import server/scenarios { checkpoint, move_clock, send_sigterm, udp_connect_to, wait, write_bytes }
+import server/scenarios {
+  checkpoint, move_clock, send_sigterm, udp_connect_to, wait, write_bytes, write_file,
+}
+import ./limits { office }
 import ./wire { Packet, Timestamp }
 
 with scenarios
@@ -209,5 +212,64 @@ test "SIGTERM stops the server at once" {
     since = checkpoint()
     send_sigterm()
     expect since.exit_codes() == [0] and checkpoint().at - since.at < 1000
+  })
+}
+
+fn explain_with(contents: [u8], address: Str = "10.0.0.1") -> scenarios.CommandResult {
+  write_file("limits.txt", contents)
+  scenarios.run_command("explain --limits limits.txt --address {address}")
+}
+
+test "explain names the line that an address goes by" {
+  scenarios.run(main, autostart: false, () => {
+    for (address, stdout) in [
+      ("10.0.5.1", "line 3\n"),
+      ("10.0.5.2", "line 2\n"),
+      ("192.168.1.1", "line 4\n"),
+      ("2001:db8::1", "no line\n"),
+    ] {
+      expect explain_with(office, address) == scenarios.CommandResult { stdout }
+    }
+
+    expect explain_with("# only a comment") == scenarios.CommandResult { stdout: "no line\n" }
+    expect explain_with(office, "10.0.0.0/8").exit_code == 2
+  })
+}
+
+test "a bad line in the limits file is named" {
+  scenarios.run(main, autostart: false, () => {
+    line = each(
+      "10.0.0.1/32 polls=2",
+      "10.0.0.1/8",
+      "::ffff:10.0.0.2",
+      "10.0.0.2 polls=0",
+      "10.0.0.2 polls=1 polls=1",
+      "10.0.0.2 refuse polls=1",
+      "10.0.0.2 burst=3",
+    )
+    result = explain_with("10.0.0.1\n{line}\n")
+    expect result.exit_code == 2 and result.stdout == ""
+    expect result.stderr.contains(`"limits.txt", line 2: `)
+  })
+}
+
+test "a limits file that's empty, missing or a folder is refused" {
+  scenarios.run(main, autostart: false, files: [("empty", ""), ("folder/file", "::1")], () => {
+    (name, problem) = each(
+      ("empty", "the file is empty"),
+      ("missing", "no such file or folder"),
+      ("folder", "it's a folder"),
+    )
+    result = scenarios.run_command("explain --limits {name} --address ::1")
+    expect result.exit_code == 2 and result.stderr.contains("\"{name}\": {problem}")
+  })
+}
+
+test "a limits file can have 1 MiB, and no more" {
+  scenarios.run(main, autostart: false, () => {
+    largest = "10.0.0.1 #".pad_end(1_048_576)
+    expect explain_with(largest).stdout == "line 1\n"
+    result = explain_with(largest + "\n")
+    expect result.exit_code == 2 and result.stderr.contains(`"limits.txt": the file is over 1 MiB`)
   })
 }
