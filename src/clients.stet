@@ -3,6 +3,7 @@ import addr { Addr }
 import lru { Lru }
 import rate_limit { micros_of }
 import ./history { Event, history_of }
+import ./limits { Rule, no_rule }
 import ./pace { Pace, Policy, Verdict, end_of_time }
 
 // How many clients one newcomer may look through for a quiet one. This bounds the work that a
@@ -12,7 +13,7 @@ const max_eviction_tries = 16
 pub type Capacity = Int where it >= 1
 
 pub type Clients {
-  pub readonly policy: Policy,
+  pub readonly policy: Policy,  // for whatever a client's rule leaves out
   paces: Lru<Addr, Pace>,
   latest_poll: MonotonicTime = MonotonicTime.distant_past(),
   events: ProofOnly<List<Event>> = proof_only([]),
@@ -48,7 +49,7 @@ pub spec fn Clients.capacity(self) -> Int { @paces.max_entries }
 pub spec fn Clients.verdicts(self) -> [Event] { @events }
 
 // Returns none if the client is new and there's no room for it.
-pub fn Clients.poll(edit self, client: Addr, now: MonotonicTime) -> Verdict? {
+pub fn Clients.poll(edit self, client: Addr, now: MonotonicTime, rule: Rule = no_rule) -> Verdict? {
   claim never panics except [clock_is_broken]
   claim before clock_is_broken { now < old @latest_poll or now > end_of_time }
   spec past = history_of(old @events, client)
@@ -64,6 +65,7 @@ pub fn Clients.poll(edit self, client: Addr, now: MonotonicTime) -> Verdict? {
 
   if now < @latest_poll or now > end_of_time { clock_is_broken() }
   @latest_poll = now
+  policy = rule.policy(@policy) else @held_policy(client, now) else return :refused
   if @paces.peek_index(client) is none {
     if not @make_room() { return none }
     @add(client)
@@ -71,7 +73,7 @@ pub fn Clients.poll(edit self, client: Addr, now: MonotonicTime) -> Verdict? {
 
   index = @paces.find_index(client) else panic("the client has an entry")
   spec before = @paces
-  verdict = @paces.value(index).poll(@policy, now)
+  verdict = @paces.value(index).poll(policy, now)
   @events = proof_only(@events + [Event { client, verdict, at: now }])
   prove every other: Addr { is_tracked(other, @paces, @events, @policy, now) } by {
     lru.value_of_after_update(@paces, before, index, other)
@@ -80,6 +82,11 @@ pub fn Clients.poll(edit self, client: Addr, now: MonotonicTime) -> Verdict? {
   proof lru.value_of_after_update(@paces, before, index, client)
 
   verdict
+}
+
+// This only peeks, so that a refused request does nothing to keep its client's place.
+fn Clients.held_policy(self, client: Addr, now: MonotonicTime) -> Policy? {
+  @paces.value(try @paces.peek_index(client)).held_policy(now)
 }
 
 fn clock_is_broken() -> never { panic("the monotonic clock went back, or ran out") }

@@ -1,3 +1,5 @@
+import ./limits { Settings, office }
+
 const one_in_ten = Policy { polls: 1, window: 10s, drop_after: 3, drop_for: 60s }
 
 test "each address has its own window" {
@@ -63,6 +65,87 @@ test "a dropped client isn't evicted, though its window is empty" {
   expect clients.poll(:v4(1), now + 59s) is none
   expect clients.poll(:v4(0), now + 59s) == :silence
   expect clients.poll(:v4(1), now + 70s) == :time
+}
+
+const defaults = Policy { polls: 8, window: 64s, drop_after: 4, drop_for: 5m }
+
+// The verdict for a client that goes by this limits file.
+fn Clients.poll_under(edit self, file: Str, address: Str, now: MonotonicTime) -> Verdict? {
+  client = addr.parse(address) else panic("not an address")
+  @poll(client, now, limits.parse(file).line_for(client)?.rule else no_rule)
+}
+
+test "each address goes by its own line and the options, whatever the order of the lines" {
+  now = Clock.monotonic()
+  file = each(office, office.lines().reversed().join("\n"))
+  var clients = Clients.new(defaults, 10)
+  for (address, polls, wait) in [
+    ("10.0.5.1", 200, 64s),
+    ("10.0.5.2", 4, 30s),
+    ("10.0.5.3", 4, 30s),
+    ("2001:db8::1", 8, 64s),
+  ] {
+    for _ in 0..polls { expect clients.poll_under(file, address, now) == :time }
+    expect clients.poll_under(file, address, now) == :kiss(wait)
+  }
+
+  expect clients.poll_under(file, "192.168.1.1", now) == :refused
+  expect clients.paces.size() == 4
+}
+
+// One client's verdicts. Each stage has the rest of the file's one line, and the seconds at which
+// the client polls under it.
+fn verdicts(stages: [(Str, List<Int>)]) -> List<Verdict?> {
+  start = Clock.monotonic()
+  var clients = Clients.new(defaults, 1), all = List<Verdict?>()
+  for (line, times) in stages {
+    for time in times {
+      all.push(clients.poll_under("0.0.0.0/0 {line}", "10.0.0.1", start + time * 1s))
+    }
+  }
+
+  all
+}
+
+test "a kissed client is refused only after its next answer, or a window after its wait" {
+  kissed: (Str, List<Int>) = ("polls=2 window=10s", [0, 1, 2])
+  expect verdicts([kissed, ("refuse", [5, 10, 12])])
+    == [:time, :time, :kiss(8s), :kiss(5s), :time, :refused]
+  expect verdicts([kissed, ("refuse", [19, 19])])[3..] == [:time, :refused]
+  expect verdicts([kissed, ("refuse", [20])])[3..] == [:refused]
+}
+
+test "a kissed client that's now refused can still be dropped, and is answered afterward" {
+  kissed: (Str, List<Int>) = ("polls=1 window=10s drop-after=1 drop-for=30s", [0, 1])
+  expect verdicts([kissed, ("refuse", [2, 31, 32, 33])])[2..]
+    == [:last_kiss(30s), :silence, :time, :refused]
+}
+
+test "refused requests don't count" {
+  expect verdicts([("polls=2", [0]), ("refuse", [1, 1, 1, 1, 1, 1]), ("polls=2", [2, 2])])[7..]
+    == [:time, :kiss(62s)]
+}
+
+test "a refusal and a shorter window don't win a client a fresh allowance" {
+  start = Clock.monotonic()
+  var clients = Clients.new(defaults, 1)
+  for time in [0s, 1s] {
+    expect clients.poll_under("0.0.0.0/0 polls=2 window=60s", "10.0.0.1", start + time) == :time
+  }
+
+  expect clients.poll_under("0.0.0.0/0 refuse", "10.0.0.1", start + 10s) == :refused
+  short = "0.0.0.0/0 polls=2 window=1s"
+  expect clients.poll_under(short, "10.0.0.2", start + 19s) is none
+  expect clients.poll_under(short, "10.0.0.1", start + 20s) == :kiss(40s)
+}
+
+test "a refused request doesn't hide its quiet client from a newcomer" {
+  now = Clock.monotonic()
+  var clients = Clients.new(one_in_ten, max_eviction_tries + 1)
+  expect clients.poll(:v4(100), now) == :time
+  for n in 0..max_eviction_tries { expect clients.poll(:v4(u32(n)), now + 10s) == :time }
+  expect clients.poll(:v4(100), now + 10s, :refuse) == :refused
+  expect clients.poll(:v4(101), now + 10s) == :time
 }
 
 // A plain version of the rules for one client, which remembers every answer and is never evicted.

@@ -23,7 +23,7 @@ pub spec fn History.after(self, verdict: Verdict, now: Int) -> History {
     }
     :kiss(wait) => History { answers: @answers, due: now + wait.micros(), ignored: @ignored }
     :last_kiss(wait) => History { answers: @answers, due: now + wait.micros(), is_dropped: true }
-    :silence => self
+    :silence | :refused => self
   }
 }
 
@@ -72,7 +72,7 @@ spec fn History.drops_fairly(self, verdict: Verdict, policy: Policy, now: Int) -
     :kiss(wait) if @is_told_to_wait(now) =>
       @ignored_in_a_row + 1 < policy.drop_after and wait.micros() == time_left
     :kiss(wait) => wait <= policy.window
-    :time | :silence => true
+    :time | :silence | :refused => true
   }
 }
 

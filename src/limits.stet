@@ -1,7 +1,7 @@
 // What a limits file says, and which of its lines a client goes by. README.md has the format.
 import addr { Addr, Net, Table }
 import cli
-import ./pace { Patience, Period, Polls }
+import ./pace { Patience, Period, Policy, Polls }
 
 pub data Settings is cli.Cli {
   polls: Polls? = none,
@@ -11,6 +11,20 @@ pub data Settings is cli.Cli {
 }
 
 pub type Rule = allow(Settings) | refuse
+
+// The rule for a client with no line.
+pub const no_rule = Rule.allow(Settings {})
+
+// Returns none for a refusal.
+pub fn Rule.policy(self, options: Policy) -> Policy? {
+  :allow(settings) = self else return none
+  Policy {
+    polls: settings.polls else options.polls,
+    window: settings.window else options.window,
+    drop_after: settings.drop_after else options.drop_after,
+    drop_for: settings.drop_for else options.drop_for,
+  }
+}
 
 pub data Line { number: Int, rule: Rule }
 

@@ -17,16 +17,16 @@ Command is cli.Cli
 
 // The table's claims are about the verdicts that it remembers giving. So the server has to keep one
 // table for its whole run, or a client could get a fresh allowance.
-claim before Clients.poll(table, _, _) {
+claim before Clients.poll(table, _, _, _) {
   if Clients.poll called {
-    last Clients.poll(previous, _, _) returned _ and table.verdicts() == previous.verdicts()
+    last Clients.poll(previous, _, _, _) returned _ and table.verdicts() == previous.verdicts()
   } else {
     table.verdicts() == []
   }
 }
 
 // That table has the limits that the operator asked for.
-claim before Clients.poll(table, _, _) {
+claim before Clients.poll(table, _, _, _) {
   last cli.read<Command> returned :serve(options)
     and table.capacity() == options.max_clients
     and table.policy.polls == options.polls

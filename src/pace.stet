@@ -17,7 +17,7 @@ pub data Policy { polls: Polls, window: Period, drop_after: Patience, drop_for: 
 
 // A drop begins with a kiss that names its length. Without that, the client's latest kiss would
 // promise an answer too soon.
-pub type Verdict = time | kiss(wait: Duration) | last_kiss(wait: Duration) | silence
+pub type Verdict = time | kiss(wait: Duration) | last_kiss(wait: Duration) | silence | refused
 
 pub type Pace {
   answers: Answers = Answers.new(),

@@ -90,13 +90,15 @@ fn answer(
 
   // What's sent is what the table decided for the sender's address, and none of that is held back.
   claim before Udp.reply(_, _, bytes) {
-    last Clients.poll(_, polled, _) returned decided
+    last Clients.poll(_, polled, _, _) returned decided
       and polled == sender.endpoint()?.address
       and carries(wire.decode(bytes), decided)
   }
 
   claim if succeeds {
-    after Clients.poll(_, _, _) returned some(:time | :kiss(_) | :last_kiss(_)) { Udp.reply called }
+    after Clients.poll(_, _, _, _) returned some(:time | :kiss(_) | :last_kiss(_)) {
+      Udp.reply called
+    }
   }
 
   claim if succeeds
@@ -106,11 +108,13 @@ fn answer(
   }
 
   // The window is counted by the monotonic clock, as read for this request.
-  claim before Clients.poll(_, _, now) { last Clock.monotonic returned reading and now == reading }
+  claim before Clients.poll(_, _, now, _) {
+    last Clock.monotonic returned reading and now == reading
+  }
 
   // The receive time is read before the table is asked, and the transmit time after that. So a
   // client doesn't take the table's work for a delay in the network.
-  claim before Clients.poll(_, _, _) { wall_clock.now.calls.size == 1 }
+  claim before Clients.poll(_, _, _, _) { wall_clock.now.calls.size == 1 }
   claim before Udp.reply(_, _, bytes) {
     if wire.decode(bytes) is some(:time(_, received, transmitted)) {
       wall_clock.now.calls.map(call => call.result) == [received, transmitted]
@@ -133,7 +137,7 @@ fn answer(
   reply: wire.Packet = match (verdict else return) {
     :time => :time(origin, received, wall_clock.now())
     :kiss(wait) | :last_kiss(wait) => :kiss(origin, wait.micros() * 1000)
-    :silence => return
+    :silence | :refused => return
   }
 
   // A reply that can't be sent is like one that the network lost: the client asks again.
@@ -145,7 +149,7 @@ spec fn carries(packet: wire.Packet?, verdict: Verdict?) -> Bool {
     some(:time) => packet is some(:time(..))
     some(:kiss(wait) | :last_kiss(wait)) =>
       packet is some(:kiss(_, named)) and named == wait.micros() * 1000
-    some(:silence) | none => false
+    some(:silence | :refused) | none => false
   }
 }
 
