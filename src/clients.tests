@@ -150,36 +150,52 @@ test "a refused request doesn't hide its quiet client from a newcomer" {
 
 // A plain version of the rules for one client, which remembers every answer and is never evicted.
 // Its times count from the start of the test.
-type Model { answers: List<Duration> = [], come_back_at: Duration? = none, ignored: Int = 0 }
+type Model {
+  counts_until: List<Duration> = [],
+  come_back_at: Duration = 0s,
+  kissed_under: Policy? = none,
+  is_answered: Bool = false,
+  is_dropped: Bool = false,
+  ignored: Int = 0,
+}
+
+fn Model.was_kissed_lately(self, now: Duration) -> Bool {
+  @kissed_under is some(policy) and now < @come_back_at + policy.window
+}
+
+// Both policies are none for a client that's refused.
+fn Model.policy(self, present: Policy?, now: Duration) -> Policy? {
+  if @was_kissed_lately(now) and not @is_answered { @kissed_under } else { present }
+}
 
 fn Model.poll(edit self, policy: Policy, now: Duration) -> Verdict {
-  if @come_back_at is some(due) {
-    is_dropped = @ignored == policy.drop_after
-    if now < due {
-      if is_dropped { return :silence }
-      @ignored += 1
-      if @ignored < policy.drop_after { return :kiss(due - now) }
-      wait = max(due - now, policy.drop_for)
-      @come_back_at = now + wait
-      return :last_kiss(wait)
-    }
-
-    if is_dropped or now - due >= policy.window { @ignored = 0 }
+  if now < @come_back_at {
+    if @is_dropped { return :silence }
+    @ignored += 1
+    if @ignored < policy.drop_after { return :kiss(@come_back_at - now) }
+    wait = max(@come_back_at - now, policy.drop_for)
+    @come_back_at = now + wait
+    @is_dropped = true
+    return :last_kiss(wait)
   }
 
-  recent = @answers.filter(at => now - at < policy.window)
-  if recent.size < policy.polls {
-    @answers.push(now)
+  if @is_dropped or not @was_kissed_lately(now) { @ignored = 0 }
+  @is_dropped = false
+  var wait = 0s
+  while @counts_until.count(end => now + wait < end) >= policy.polls { wait += 1s }
+  @is_answered = wait == 0s
+  if @is_answered {
+    @counts_until.push(now + policy.window)
     return :time
   }
 
-  @come_back_at = recent[0] + policy.window
-  :kiss(recent[0] + policy.window - now)
+  @come_back_at = now + wait
+  @kissed_under = policy
+  :kiss(wait)
 }
 
-fn Model.is_owed_a_place(self, policy: Policy, now: Duration) -> Bool {
-  @answers.any(at => now - at < policy.window)
-    or @come_back_at is some(due) and now < due + policy.window
+fn Model.is_owed_a_place(self, now: Duration) -> Bool {
+  @counts_until.any(end => now < end) or @was_kissed_lately(now)
 }
 
 // Small numbers make ties, and clients that get in each other's way.
@@ -200,9 +216,8 @@ test "the table agrees with a model that never forgets" (
   for burst in bursts {
     now += burst.after_seconds * 1s
     for _ in 0..burst.polls {
-      rivals = models.count((other, model) => {
-        other != burst.client and model.is_owed_a_place(policy, now)
-      })
+      rivals =
+        models.count((other, model) => { other != burst.client and model.is_owed_a_place(now) })
 
       verdict = clients.poll(:v4(u32(burst.client)), start + now)
       if rivals == capacity {
@@ -212,6 +227,50 @@ test "the table agrees with a model that never forgets" (
       }
 
       expect clients.paces.size() <= capacity
+    }
+  }
+}
+
+data SmallLine { polls: Few, window: Few, drop_after: Few, drop_for: Few }
+type Step = wait(seconds: Few) | poll(client: Bool, times: Few) | allow(SmallLine) | refuse
+
+test "the table agrees with the model however the limits change" (
+  first: SmallLine,
+  has_room_for_both: Bool,
+  steps: List<Step>,
+) {
+  start = Clock.monotonic()
+  var clients = Clients.new(defaults, if has_room_for_both { 2 } else { 1 })
+  var models = [Model {}, Model {}], now = 0s, rule = no_rule, present: Policy? = none
+  for step in [Step.allow(first)] + steps {
+    match step {
+      :wait(seconds) => now += seconds * 1s
+      :refuse => (rule, present) = (:refuse, none)
+      :allow(SmallLine { polls, window, drop_after, drop_for }) => {
+        rule = :allow(Settings {
+          polls,
+          window: window * window * 1s,
+          drop_after,
+          drop_for: drop_for * 3s,
+        })
+
+        present = Policy {
+          polls,
+          window: window * window * 1s,
+          drop_after,
+          drop_for: drop_for * 3s,
+        }
+      }
+      :poll(client, times) => for _ in 0..times {
+        is_full = not has_room_for_both and models[Int(not client)].is_owed_a_place(now)
+        edit model = models[Int(client)]
+        verdict = clients.poll(:v4(u32(Int(client))), start + now, rule)
+        match model.policy(present, now) {
+          none => expect verdict == :refused
+          some(_) if is_full => expect verdict is none
+          some(policy) => expect verdict == model.poll(policy, now)
+        }
+      }
     }
   }
 }
