@@ -35,6 +35,13 @@ pub fn Limits.empty() -> Limits { Limits {} }
 // The line with the smallest network that holds the client.
 pub fn Limits.line_for(self, client: Addr) -> Line? { @lines.longest_match(client) }
 
+pub fn Limits.replace(edit self, take new: Limits) { self = new }
+
+// The limits that the server is going by.
+pub shared port InForce = Limits { line_for, replace }
+
+default InForce = Limits.empty()
+
 pub data BadLine { number: Int, problem: LogLine }
 
 const blank = ascii_set(" \t")

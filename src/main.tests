@@ -236,6 +236,12 @@ test "explain names the line that an address goes by" {
   })
 }
 
+// Tries both of the commands that read a limits file.
+fn run_with_limits(name: Str) -> scenarios.CommandResult {
+  command = each("explain --address ::1", "serve --listen 127.0.0.1:8090")
+  scenarios.run_command("{command} --limits {name}")
+}
+
 test "a bad line in the limits file is named" {
   scenarios.run(main, autostart: false, () => {
     line = each(
@@ -247,7 +253,8 @@ test "a bad line in the limits file is named" {
       "10.0.0.2 refuse polls=1",
       "10.0.0.2 burst=3",
     )
-    result = explain_with("10.0.0.1\n{line}\n")
+    write_file("limits.txt", "10.0.0.1\n{line}\n")
+    result = run_with_limits("limits.txt")
     expect result.exit_code == 2 and result.stdout == ""
     expect result.stderr.contains(`"limits.txt", line 2: `)
   })
@@ -260,8 +267,9 @@ test "a limits file that's empty, missing or a folder is refused" {
       ("missing", "no such file or folder"),
       ("folder", "it's a folder"),
     )
-    result = scenarios.run_command("explain --limits {name} --address ::1")
-    expect result.exit_code == 2 and result.stderr.contains("\"{name}\": {problem}")
+    result = run_with_limits(name)
+    expect result.exit_code == 2 and result.stdout == ""
+    expect result.stderr.contains("\"{name}\": {problem}")
   })
 }
 
@@ -271,5 +279,30 @@ test "a limits file can have 1 MiB, and no more" {
     expect explain_with(largest).stdout == "line 1\n"
     result = explain_with(largest + "\n")
     expect result.exit_code == 2 and result.stderr.contains(`"limits.txt": the file is over 1 MiB`)
+  })
+}
+
+fn with_limits(contents: Str, options: Str = "", scenario: fn()) {
+  arguments = "serve --listen :8090 --limits limits.txt {options}"
+  files = [("limits.txt", contents.bytes)]
+  scenarios.run(main, settings: arguments.words().list(), files: files, scenario)
+}
+
+test "a line's settings outrank the options, which fill in the rest" {
+  with_limits("127.0.0.0/8 polls=3 drop-for=1h", "--polls 1 --window 30s --drop-after 1", () => {
+    for _ in 0..3 { expect ask("a") is some(:time(..)) }
+    expect 29s < kissed_for("a") <= 30s
+    expect kissed_for("a") == 1h
+    expect ask_from("unlisted") is some(:time(..))
+    expect ask_from("unlisted") is some(:kiss(..))
+  })
+}
+
+test "a refused address gets no reply and no place, and is logged 20 times in a minute" {
+  with_limits("0.0.0.0/0\n127.0.0.1 refuse", "--max-clients 1", () => {
+    since = checkpoint()
+    for _ in 0..50 { expect ask("a") is none }
+    expect ask_from("other") is some(:time(..))
+    expect since.log_lines() == List.filled(20, `"127.0.0.1" is refused by line 2 of the limits`)
   })
 }

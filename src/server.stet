@@ -6,6 +6,8 @@ import rate_limit { Window, WindowLimit }
 import serving
 import tasks
 import ./clients { Capacity, Clients }
+import ./limits { InForce, Line, no_rule }
+import ./limits_file
 import ./pace { Patience, Period, Policy, Polls, Verdict }
 import ./wall_clock
 import ./wire
@@ -17,13 +19,15 @@ pub data Options is cli.Cli {
   drop_after: Patience = 4,        // how many ignored kisses get a client dropped
   drop_for: Period = 5m,           // how long a dropped client gets no reply
   max_clients: Capacity = 65_536,  // how many addresses to keep track of
+  limits: cli.File?,               // a file of limits by address and network
 }
 
 // Serves until SIGTERM or SIGINT.
 pub fn run(options: Options) {
   claim never uses Udp except [net.listen_udp, Udp.receive, answer]
 
-  Options { listen, polls, window, drop_after, drop_for, max_clients } = options
+  Options { listen, polls, window, drop_after, drop_for, max_clients, .. } = options
+  if options.limits is some(file) { InForce.replace(limits_file.read(file.path()).limits()) }
   var clients = Clients.new(Policy { polls, window, drop_after, drop_for }, max_clients)
   _serving = serving.begin()
   socket = net.listen_udp(listen.host, listen.port)
@@ -131,9 +135,10 @@ fn answer(
 
   // The port is left out, or a client could get a new allowance by opening a new socket.
   client = endpoint.address
+  line = InForce.line_for(client)
   now = Clock.monotonic()
-  verdict = clients.poll(client, now)
-  log.report(client, verdict, now)
+  verdict = clients.poll(client, now, line?.rule else no_rule)
+  log.report(client, verdict, now, line)
   reply: wire.Packet = match (verdict else return) {
     :time => :time(origin, received, wall_clock.now())
     :kiss(wait) | :last_kiss(wait) => :kiss(origin, wait.micros() * 1000)
@@ -156,15 +161,31 @@ spec fn carries(packet: wire.Packet?, verdict: Verdict?) -> Bool {
 // Senders can be forged, so without a limit anyone could fill the operator's disk with lines.
 const log_limit = WindowLimit { n: 20, per: 1m }
 
-type EventLog { drops: Window = Window.new(), refusals: Window = Window.new() }
+type EventLog {
+  drops: Window = Window.new(),
+  full_table: Window = Window.new(),
+  refusals: Window = Window.new(),
+}
 
 // Tells the operator why a client is getting no replies.
-fn EventLog.report(edit self, client: Addr, verdict: Verdict?, now: MonotonicTime) {
+fn EventLog.report(
+  edit self,
+  client: Addr,
+  verdict: Verdict?,
+  now: MonotonicTime,
+  line: Line? = none,
+) {
   if verdict is some(:last_kiss(wait)) and @drops.try_take(log_limit, now) is :allowed {
     Log.line("{client} keeps ignoring kisses, and is dropped for {wait}")
   }
 
-  if verdict is none and @refusals.try_take(log_limit, now) is :allowed {
+  if verdict is none and @full_table.try_take(log_limit, now) is :allowed {
     Log.line("no room for {client}: no quiet client was found to evict (see --max-clients)")
+  }
+
+  if verdict is some(:refused)
+      and line is some(by)
+      and @refusals.try_take(log_limit, now) is :allowed {
+    Log.line("{client} is refused by line {by.number} of the limits")
   }
 }

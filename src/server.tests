@@ -14,6 +14,20 @@ test "a flood of events is logged only up to the limit, and doesn't hide the oth
   expect Log.line.calls.size == 41
 }
 
+test "refusals are logged up to a limit of their own" {
+  now = Clock.monotonic()
+  line = Line { number: 2, rule: :refuse }
+  var log = EventLog {}
+  for verdict in [some(Verdict.refused), none, :last_kiss(1s)] {
+    for _ in 0..100 { log.report(someone, verdict, now, line) }
+  }
+
+  log.report(someone, :refused, now + 1m - 1us, line)
+  expect Log.line.calls.size == 60
+  log.report(someone, :refused, now + 1m, line)
+  expect Log.line.calls.size == 61
+}
+
 // Many clients at once, each at an address of its own.
 const policy = Policy { polls: 2, window: 10s, drop_after: 3, drop_for: 30s }
 
