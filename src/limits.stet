@@ -81,6 +81,7 @@ fn parse_network(word: Str, number: Int) -> Net {
 }
 
 fn parse_rule(words: [Str], number: Int) -> Rule {
+  if words.is_empty() { return no_rule }
   if words is ["refuse"] { return :refuse }
   for index, word in words {
     if word == "refuse" { fail BadLine { number, problem: "refuse has to be alone" } }

@@ -1,26 +1,33 @@
-// Reads the limits from the operator's file.
+// Reads the limits from the operator's file, and again whenever it changes.
+import cores
 import file_details
 import io
 import settings
 import system
-import ./limits { Limits }
+import tasks
+import ./limits { InForce, Limits }
 
 const max_bytes = 1 << 20
 
-// The file as it was at one moment.
-pub type Snapshot { name: Text, contents: Contents }
+// A change has to be taken within 2 s, which includes parsing the largest file.
+const check_interval = 500ms
+
+// The file as it was at one moment. A rewrite can keep either its `stat` or its contents.
+pub type Snapshot { name: Text, stat: io.Stat?, contents: Contents }
 
 type Contents = bytes(List<u8>) | unreadable(system.FsError)
 
 pub fn read(path: Path) -> Snapshot {
-  contents: Contents = :bytes(read_bytes(path)) catch e { :unreadable(e.reason) }
-  Snapshot { name: "{path}", contents }
+  name = "{path}"
+  read_open(name, file_details.open_yielding(path)) catch e {
+    Snapshot { name, stat: io.stat(path) catch _ { none }, contents: :unreadable(e.reason) }
+  }
 }
 
-fn read_bytes(path: Path) -> List<u8> {
-  file = file_details.open_yielding(path)
-  match file.stat().kind {
-    :file => file.read_all(max_bytes)
+fn read_open(name: Str, file: io.File) -> Snapshot {
+  stat = file.stat()
+  match stat.kind {
+    :file => Snapshot { name, stat, contents: :bytes(file.read_all(max_bytes)) }
     :folder => fail file.error(:is_folder)
     else => fail file.error(:not_file)  // Reading a pipe could wait forever.
   }
@@ -39,3 +46,22 @@ pub fn Snapshot.limits(self) -> Limits {
 
 // If main fails with this, it exits with 2.
 fn bad_file(message: LogLine) -> settings.Invalid { settings.invalid("--limits", message) }
+
+// Puts each good version of the file after `first` in force, until it's canceled.
+pub fn watch(path: Path, first: Snapshot) {
+  var seen = first
+  while tasks.sleep(check_interval) is :woke {
+    latest = read(path)
+    if tasks.is_canceled() { return }
+    if latest == seen { continue }
+    seen = latest
+    reload(seen) catch e { Log.line("the old limits stay: {e}") }
+  }
+}
+
+fn reload(snapshot: Snapshot) {
+  // A large file takes a while to parse, and clients shouldn't have to wait for that.
+  limits = cores.compute(() => snapshot.limits()) else return
+  InForce.replace(limits)
+  Log.line("limits reloaded")
+}

@@ -2,7 +2,8 @@
 import net
 import tasks
 import server/scenarios {
-  checkpoint, move_clock, send_sigterm, udp_connect_to, wait, write_bytes, write_file,
+  becomes_true, checkpoint, move_clock, remove_file, send_sigterm, udp_connect_to, wait,
+  write_bytes, write_file,
 }
 import ./limits { office }
 import ./wire { Packet, Timestamp }
@@ -304,5 +305,104 @@ test "a refused address gets no reply and no place, and is logged 20 times in a 
     for _ in 0..50 { expect ask("a") is none }
     expect ask_from("other") is some(:time(..))
     expect since.log_lines() == List.filled(20, `"127.0.0.1" is refused by line 2 of the limits`)
+  })
+}
+
+// How many times in a row the machine is sent the time, before a kiss.
+fn allowance_of(machine: Str) -> Int {
+  var count = 0
+  loop {
+    reply = ask_from(machine) else panic("no reply")
+    if reply is :kiss(..) { return count }
+    count += 1
+  }
+}
+
+fn change_limits(contents: Str) {
+  since = checkpoint()
+  write_file("limits.txt", contents)
+  expect becomes_true(2s, () => since.was_logged("limits reloaded"))
+}
+
+test "a bad or missing file is logged once and changes nothing, and a good one is taken" {
+  with_limits("0.0.0.0/0 polls=1", () => {
+    since = checkpoint()
+    wait(3s)
+    write_file("limits.txt", "0.0.0.0/0 polls=5\nbad")
+    wait(6s)
+    expect since.log_lines() == [
+      `the old limits stay: --limits: "limits.txt", line 2: "bad" isn't an IP address or a network`,
+    ]
+    expect allowance_of("first") == 1
+
+    remove_file("limits.txt")
+    wait(6s)
+    expect since.log_lines()[1..]
+      == [`the old limits stay: --limits: "limits.txt": no such file or folder`]
+    expect allowance_of("second") == 1
+
+    change_limits("0.0.0.0/0 polls=5")
+    expect allowance_of("third") == 5
+    wait(6s)
+    expect since.log_lines()[2..] == ["limits reloaded"]
+  })
+}
+
+test "each rewrite of the file is logged, even if it says the same" {
+  with_limits("0.0.0.0/0 polls=1", () => {
+    since = checkpoint()
+    (contents, logged) =
+      each(("0.0.0.0/0 polls=1", "limits reloaded"), ("bad", "line 1"), ("", "the file is empty"))
+
+    for count in 1..=2 {
+      wait(1s)
+      write_file("limits.txt", contents)
+      wait(2s)
+      expect since.log_lines().size == count and since.log_lines()[count - 1].contains(logged)
+    }
+
+    expect allowance_of("client") == 1
+  })
+}
+
+test "a reload gives no fresh allowance, and keeps a kiss's promise" {
+  with_limits("0.0.0.0/0 polls=2 window=30s", () => {
+    for _ in 0..2 { expect ask("a") is some(:time(..)) }
+    change_limits("0.0.0.0/0 polls=3 window=20s")
+    expect ask("a") is some(:time(..))
+    due = Clock.monotonic() + kissed_for("a")
+    change_limits("0.0.0.0/0 refuse")
+    expect ask_from("other") is none
+    wait(due - Clock.monotonic())
+    expect ask("a") is some(:time(..))
+    expect ask("a") is none
+  })
+}
+
+test "sockets that ask while the file changes share one allowance" {
+  with_limits("0.0.0.0/0 polls=3 drop-after=100", () => {
+    (replies, _) = simulate(
+      only: [],
+      () => tasks.all(
+        () => tasks.map_index(6, i => {
+          wait(i / 2 * 500ms)
+          ask("socket-{i}", i)
+        }),
+        () => change_limits("127.0.0.1 polls=3 drop-after=100 window=1h"),
+      ),
+    )
+
+    expect replies.count(reply => reply is some(:time(..))) == 3
+    expect replies.count(reply => reply is some(:kiss(..))) == 3
+  })
+}
+
+test "SIGTERM stops a server that's watching its limits at once, with nothing logged" {
+  with_limits("0.0.0.0/0", () => {
+    wait(each(0s, 500ms, 700ms))
+    since = checkpoint()
+    send_sigterm()
+    expect since.exit_codes() == [0] and checkpoint().at - since.at < 100
+    expect since.log_lines().is_empty()
   })
 }

@@ -7,7 +7,7 @@ import serving
 import tasks
 import ./clients { Capacity, Clients }
 import ./limits { InForce, Line, no_rule }
-import ./limits_file
+import ./limits_file { Snapshot }
 import ./pace { Patience, Period, Policy, Polls, Verdict }
 import ./wall_clock
 import ./wire
@@ -27,13 +27,23 @@ pub fn run(options: Options) {
   claim never uses Udp except [net.listen_udp, Udp.receive, answer]
 
   Options { listen, polls, window, drop_after, drop_for, max_clients, .. } = options
-  if options.limits is some(file) { InForce.replace(limits_file.read(file.path()).limits()) }
+  path = options.limits?.path()
+  first = path.map(file => limits_file.read(file))
+  if first is some(snapshot) { InForce.replace(snapshot.limits()) }
   var clients = Clients.new(Policy { polls, window, drop_after, drop_for }, max_clients)
   _serving = serving.begin()
   socket = net.listen_udp(listen.host, listen.port)
   port = LocalPort.of_socket(socket) else fail SocketFailed {}
   Console.line("listening on {listen.line_with_port(port)}")
-  tasks.cancel_when(() => serve(socket, edit clients), () => { _ = Signal.wait_for_term() })
+  tasks.cancel_when(() => serve(socket, edit clients), () => watch_until_term(path, first))
+}
+
+fn watch_until_term(path: Path?, first: Snapshot?) {
+  if path is some(file) and first is some(snapshot) {
+    _ = tasks.cancel_when(() => Signal.wait_for_term(), () => limits_file.watch(file, snapshot))
+  } else {
+    _ = Signal.wait_for_term()
+  }
 }
 
 data SocketFailed {}
