@@ -20,20 +20,21 @@ pub type Clients {
 }
   claim lru.is_well_formed(@paces) and lru.is_within_limits(@paces) and @paces.max_weight == 0
   claim every entry in @paces.entries { lru.never_expires(entry) }
-  claim every client: Addr { is_tracked(client, @paces, @events, @policy, @latest_poll) }
-  claim every client: Addr { history_of(@events, client).is_within_allowance(@policy) }
+  claim every client: Addr { is_tracked(client, @paces, @events, @latest_poll) }
+  claim every client: Addr, policy: Policy {
+    history_of(@events, client).is_within_allowance(policy)
+  }
 
 // Whether the table has a true summary of the client's history, or else has no need of one.
 spec fn is_tracked(
   client: Addr,
   paces: Lru<Addr, Pace>,
   events: [Event],
-  policy: Policy,
   now: MonotonicTime,
 ) -> Bool {
   match lru.value_of(paces, client) {
-    some(pace) => pace.sums_up(history_of(events, client), policy, micros_of(now))
-    none => history_of(events, client).has_lapsed(policy, micros_of(now))
+    some(pace) => pace.sums_up(history_of(events, client), micros_of(now))
+    none => history_of(events, client).has_lapsed(micros_of(now))
   }
 }
 
@@ -53,19 +54,27 @@ pub fn Clients.poll(edit self, client: Addr, now: MonotonicTime, rule: Rule = no
   claim never panics except [clock_is_broken]
   claim before clock_is_broken { now < old @latest_poll or now > end_of_time }
   spec past = history_of(old @events, client)
+  spec present = rule.policy(old @policy)
   claim match result {
-    some(verdict) => past.is_fair(verdict, @policy, micros_of(now))
-      and @events == old @events + [Event { client, verdict, at: now }]
-    none => past.has_lapsed(@policy, micros_of(now))
+    some(verdict) => past.is_fair(verdict, present, micros_of(now))
+      and @events == old @events + [Event { client, verdict, present, at: now }]
+    none => rule is not :refuse
+      and past.has_lapsed(micros_of(now))
       and @paces.size() == @paces.max_entries
       and @events == old @events
   }
 
+  // A refused request takes no place, and changes nothing about any client.
+  claim if result is some(:refused) { identical(@paces, old @paces) }
   claim @policy == old @policy and @paces.max_entries == old @paces.max_entries
 
   if now < @latest_poll or now > end_of_time { clock_is_broken() }
   @latest_poll = now
-  policy = rule.policy(@policy) else @held_policy(client, now) else return :refused
+  policy = rule.policy(@policy) else @held_policy(client, now) else {
+    @events = proof_only(@events + [Event { client, verdict: :refused, present, at: now }])
+    return :refused
+  }
+
   if @paces.peek_index(client) is none {
     if not @make_room() { return none }
     @add(client)
@@ -74,18 +83,25 @@ pub fn Clients.poll(edit self, client: Addr, now: MonotonicTime, rule: Rule = no
   index = @paces.find_index(client) else panic("the client has an entry")
   spec before = @paces
   verdict = @paces.value(index).poll(policy, now)
-  @events = proof_only(@events + [Event { client, verdict, at: now }])
-  prove every other: Addr { is_tracked(other, @paces, @events, @policy, now) } by {
+  @events = proof_only(@events + [Event { client, verdict, present, at: now }])
+  prove every other: Addr { is_tracked(other, @paces, @events, now) } by {
     lru.value_of_after_update(@paces, before, index, other)
   }
 
   proof lru.value_of_after_update(@paces, before, index, client)
+  prove every any_policy: Policy {
+    history_of(@events, client).is_within_allowance(any_policy)
+  } by {
+    history.fairness_keeps_allowance(past, verdict, present, micros_of(now), any_policy)
+  }
 
   verdict
 }
 
 // This only peeks, so that a refused request does nothing to keep its client's place.
 fn Clients.held_policy(self, client: Addr, now: MonotonicTime) -> Policy? {
+  require now <= end_of_time
+
   @paces.value(try @paces.peek_index(client)).held_policy(now)
 }
 
@@ -100,7 +116,7 @@ fn Clients.add(edit self, client: Addr) {
   pace = Pace.new()
   spec added = pace
   _ = @paces.put(client, pace, weight: 0)
-  prove every other: Addr { is_tracked(other, @paces, @events, @policy, @latest_poll) } by {
+  prove every other: Addr { is_tracked(other, @paces, @events, @latest_poll) } by {
     lru.value_of_after_add(@paces, before, client, added, none, other)
   }
 }

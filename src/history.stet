@@ -4,62 +4,136 @@ import addr { Addr }
 import rate_limit { micros_of }
 import ./pace { Policy, Verdict }
 
-pub spec data History {
-  answers: List<Int> = [],    // each time that the client was sent the time
-  due: Int? = none,           // when its latest kiss said to come back, unless it has been answered
-  is_dropped: Bool = false,   // whether that was a last kiss
-  ignored: Int = 0,           // how many kisses it has ignored since it was last dropped
-  ignored_in_a_row: Int = 0,  // how many of those were during the latest wait
-} where ignored >= 0
+pub spec data Answer { at: Int, policy: Policy }
 
-pub spec fn History.after(self, verdict: Verdict, now: Int) -> History {
+// When a kiss said to come back, and the policy that it was sent under.
+pub spec data Promise { due: Int, policy: Policy }
+
+pub spec data History {
+  answers: List<Answer> = [],  // each time that the client was sent the time
+  longest_window: Int = 0,     // of those that the answers were sent under
+  kiss: Promise? = none,       // its latest kiss, unless it has been answered
+  is_dropped: Bool = false,    // whether that was a last kiss
+  ignored: Int = 0,            // how many kisses it has ignored since it was last dropped
+  ignored_in_a_row: Int = 0,   // how many of those were during the latest wait
+} where ignored >= 0 and 0 <= longest_window <= 8784h.micros()
+
+// The policy that the client is under. `present` is the one that the limits now give it, and either
+// is none for a refusal.
+pub spec fn History.policy_at(self, present: Policy?, now: Int) -> Policy? {
+  if @kiss is some(kiss) and now < kiss.due + kiss.policy.window.micros() {
+    kiss.policy
+  } else {
+    present
+  }
+}
+
+pub spec fn History.after(self, verdict: Verdict, present: Policy?, now: Int) -> History {
+  policy = @policy_at(present, now) else return self
+  kept = History { answers: @answers, longest_window: @longest_window }
   match verdict {
-    :time => History { answers: @answers + [now], ignored: @ignored }
+    :time => History {
+      answers: @answers + [Answer { at: now, policy }],
+      longest_window: max(@longest_window, policy.window.micros()),
+      ignored: @ignored,
+    }
     :kiss(wait) if @is_told_to_wait(now) => History {
-      answers: @answers,
-      due: now + wait.micros(),
+      ..kept,
+      kiss: Promise { due: now + wait.micros(), policy },
       ignored: @ignored + 1,
       ignored_in_a_row: @ignored_in_a_row + 1,
     }
-    :kiss(wait) => History { answers: @answers, due: now + wait.micros(), ignored: @ignored }
-    :last_kiss(wait) => History { answers: @answers, due: now + wait.micros(), is_dropped: true }
+    :kiss(wait) => History {
+      ..kept,
+      kiss: Promise { due: now + wait.micros(), policy },
+      ignored: @ignored,
+    }
+    :last_kiss(wait) => History {
+      ..kept,
+      kiss: Promise { due: now + wait.micros(), policy },
+      is_dropped: true,
+    }
     :silence | :refused => self
   }
 }
 
-pub spec fn History.answers_in_window(self, policy: Policy, now: Int) -> Int {
-  @answers.count(at => now - at < policy.window.micros())
+// Each answer counts for the window that it was sent under.
+pub spec fn History.answers_in_window(self, now: Int) -> Int {
+  @answers.count(answer => now < answer.at + answer.policy.window.micros())
 }
 
 // The harm that the window is there to prevent: no period of its length, wherever that starts,
-// holds more answers than the operator allowed.
+// holds more answers than the operator allowed. However the limits change, that's true of all the
+// answers that were sent under this policy or a stricter one, taken together.
 pub spec fn History.is_within_allowance(self, policy: Policy) -> Bool {
-  every start: Int {
-    @answers.count(at => start <= at < start + policy.window.micros()) <= policy.polls
+  every start: Int { @answers_in_period(policy, start) <= policy.polls }
+}
+
+spec fn History.answers_in_period(self, policy: Policy, start: Int) -> Int {
+  @answers.count(answer => {
+    start <= answer.at < start + policy.window.micros()
+      and answer.policy.polls <= policy.polls
+      and answer.policy.window >= policy.window
+  })
+}
+
+pub proof fn fairness_keeps_allowance(
+  past: History,
+  verdict: Verdict,
+  present: Policy?,
+  now: Int,
+  policy: Policy,
+) {
+  require past.is_within_allowance(policy) and past.is_fair(verdict, present, now)
+  claim past.after(verdict, present, now).is_within_allowance(policy)
+
+  // The earlier answers of any period that holds `now` still count.
+  prove every start: Int {
+    if start <= now < start + policy.window.micros() {
+      past.answers_in_period(policy, start) <= past.answers_in_window(now)
+    }
   }
 }
 
-pub spec fn History.is_told_to_wait(self, now: Int) -> Bool { @due is some(due) and now < due }
+pub spec fn History.is_told_to_wait(self, now: Int) -> Bool {
+  @kiss is some(kiss) and now < kiss.due
+}
 
-pub spec fn History.is_fair(self, verdict: Verdict, policy: Policy, now: Int) -> Bool {
-  has_allowance = @answers_in_window(policy, now) < policy.polls
+pub spec fn History.is_fair(self, verdict: Verdict, present: Policy?, now: Int) -> Bool {
+  @keeps_promise(verdict, present, now) and match @policy_at(present, now) {
+    some(policy) => verdict is not :refused and @is_fair_under(verdict, policy, now)
+    none => verdict is :refused
+  }
+}
+
+// A client that has waited as long as its latest kiss said is sent the time. That's so for a whole
+// window whatever the limits now say, and after that unless they give it fewer polls.
+spec fn History.keeps_promise(self, verdict: Verdict, present: Policy?, now: Int) -> Bool {
+  if @kiss is some(kiss) and kiss.due <= now {
+    if now < kiss.due + kiss.policy.window.micros()
+        or present is some(policy) and policy.polls >= kiss.policy.polls {
+      verdict is :time
+    }
+  }
+}
+
+spec fn History.is_fair_under(self, verdict: Verdict, policy: Policy, now: Int) -> Bool {
+  has_allowance = @answers_in_window(now) < policy.polls
 
   // The time is sent exactly when the window has room, and no kiss is being ignored.
   (verdict is :time) == (has_allowance and not @is_told_to_wait(now))
-    // A client that has waited as long as its latest kiss said is sent the time.
-    and (if @due is some(due) and due <= now { verdict is :time })
     // Only a client that's ignoring a kiss is dropped.
     and (if verdict is :last_kiss(_) | :silence { @is_told_to_wait(now) })
     // No wait is longer than the operator chose.
     and if verdict is :kiss(wait) | :last_kiss(wait) {
-      0s < wait <= max(policy.window, policy.drop_for)
+      0 < wait.micros() <= max(@longest_window, policy.drop_for.micros())
     }
     and @drops_fairly(verdict, policy, now)
 }
 
 // This holds however soon the server forgives the kisses that were ignored in earlier waits.
 spec fn History.drops_fairly(self, verdict: Verdict, policy: Policy, now: Int) -> Bool {
-  time_left = (@due else now) - now
+  time_left = (@kiss?.due else now) - now
 
   // A client gets silence from its last kiss until that wait ends, and at no other time. So nothing
   // that it sends can extend a drop.
@@ -71,24 +145,48 @@ spec fn History.drops_fairly(self, verdict: Verdict, policy: Policy, now: Int) -
     // It comes no later, either. Until then, ignoring a kiss doesn't lengthen the wait.
     :kiss(wait) if @is_told_to_wait(now) =>
       @ignored_in_a_row + 1 < policy.drop_after and wait.micros() == time_left
-    :kiss(wait) => wait <= policy.window
+
+    // A new wait ends as soon as there's room.
+    :kiss(wait) => wait.micros() <= @longest_window
+      and @answers_in_window(now + wait.micros() - 1) >= policy.polls
     :time | :silence | :refused => true
   }
 }
 
 // Whether a full table may turn this client away: none of its answers still count, and any kiss's
 // wait ended at least a window ago.
-pub spec fn History.has_lapsed(self, policy: Policy, now: Int) -> Bool {
+pub spec fn History.has_lapsed(self, now: Int) -> Bool {
   (every later: Int {
-    if later >= now { @answers_in_window(policy, later) == 0 }
-  }) and if @due is some(due) { due + policy.window.micros() <= now }
+    if later >= now { @answers_in_window(later) == 0 }
+  }) and if @kiss is some(kiss) { kiss.due + kiss.policy.window.micros() <= now }
 }
 
-pub data Event { client: Addr, verdict: Verdict, at: MonotonicTime }
+// `present` is the policy that the limits gave the client then, or none if they refused it.
+pub data Event { client: Addr, verdict: Verdict, present: Policy?, at: MonotonicTime }
 
 // One client's part of everything that the server has done.
 pub spec fn history_of(events: [Event], client: Addr) -> History {
   last = events.last() else return History {}
   before = history_of(events[..events.size - 1], client)
-  if last.client == client { before.after(last.verdict, micros_of(last.at)) } else { before }
+  if last.client == client {
+    before.after(last.verdict, last.present, micros_of(last.at))
+  } else {
+    before
+  }
+}
+
+// While a client's policy doesn't change, as without `--limits`, it's never under any other.
+pub proof fn one_policy_covers_all(events: [Event], client: Addr, policy: Policy) {
+  require every event in events {
+    if event.client == client { event.present == policy }
+  }
+
+  spec history = history_of(events, client)
+  claim every answer in history.answers { answer.policy == policy }
+  claim if history.kiss is some(kiss) { kiss.policy == policy }
+  claim history.longest_window <= policy.window.micros()
+
+  if events.size > 0 {
+    one_policy_covers_all(events[..events.size - 1], client, policy)
+  }
 }

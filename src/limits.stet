@@ -17,6 +17,9 @@ pub const no_rule = Rule.allow(Settings {})
 
 // Returns none for a refusal.
 pub fn Rule.policy(self, options: Policy) -> Policy? {
+  claim (result is none) == (self is :refuse)
+  claim if self == no_rule { result == options }
+
   :allow(settings) = self else return none
   Policy {
     polls: settings.polls else options.polls,

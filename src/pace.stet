@@ -1,7 +1,7 @@
 // Decides how to answer one client, by how often it has been asking.
 import rate_limit { micros_of }
 import ./answers { Answers }
-import ./history { History }
+import ./history { History, Promise }
 
 pub type Polls = Int where 1 <= it <= 4096
 pub type Period = Duration where 0s < it <= 8784h, "has to be over 0s, and at most 366 days"
@@ -35,33 +35,40 @@ data Kiss {
 fn Kiss.has_lapsed(self, now: MonotonicTime) -> Bool { now >= @wait_ends + @policy.window }
 
 // Whether this is a true summary, at `now`, of a client with that history.
-pub spec fn Pace.sums_up(self, history: History, policy: Policy, now: Int) -> Bool {
-  ends = micros_of(@latest_kiss?.wait_ends else MonotonicTime.distant_past())
-  ends <= now + max(policy.window, policy.drop_for).micros()
+pub spec fn Pace.sums_up(self, history: History, now: Int) -> Bool {
+  (every later: Int {
+    if later >= now { @answers.count_at(later) == history.answers_in_window(later) }
+  })
     and (every later: Int {
-      if later >= now {
-        @answers.count_at(later) == history.answers_in_window(policy, later)
+      if later >= now + history.longest_window { history.answers_in_window(later) == 0 }
+    })
+    and 0 <= @ignored_kisses <= history.ignored
+    and (if history.is_told_to_wait(now) { @ignored_kisses >= history.ignored_in_a_row })
+    and match history.kiss {
+      none => if @latest_kiss is some(kiss) {
+        kiss.is_answered and micros_of(kiss.wait_ends) <= now
       }
-    })
-    and @ignored_kisses <= history.ignored
-    and @ignored_kisses >= 0
-    and (if history.is_told_to_wait(now) {
-      @latest_kiss?.is_last == history.is_dropped and @ignored_kisses >= history.ignored_in_a_row
-    })
-    and match history.due {
-      none => ends <= now
-      some(due) => (ends == due or ends <= now and due + policy.window.micros() <= now)
+      some(promise) => @remembers(promise, history.is_dropped, now)
+        and promise.due <= now + max(history.longest_window, promise.policy.drop_for.micros())
         and every later: Int {
-          if later >= max(now, due) { history.answers_in_window(policy, later) < policy.polls }
+          if later >= max(now, promise.due) {
+            history.answers_in_window(later) < promise.policy.polls
+          }
         }
     }
 }
 
+spec fn Pace.remembers(self, promise: Promise, is_last: Bool, now: Int) -> Bool {
+  kiss = @latest_kiss else return promise.due + promise.policy.window.micros() <= now
+  kiss.policy == promise.policy
+    and micros_of(kiss.wait_ends) == promise.due
+    and kiss.is_last == is_last
+    and not kiss.is_answered
+}
+
 pub fn Pace.new() -> Pace {
-  claim every history: History, policy: Policy, now: MonotonicTime {
-    if history.has_lapsed(policy, micros_of(now)) {
-      result.sums_up(history, policy, micros_of(now))
-    }
+  claim every history: History, now: MonotonicTime {
+    if history.has_lapsed(micros_of(now)) { result.sums_up(history, micros_of(now)) }
   }
 
   Pace {}
@@ -69,6 +76,11 @@ pub fn Pace.new() -> Pace {
 
 // The policy of a kiss that the client is still under, whatever has changed since.
 pub fn Pace.held_policy(self, now: MonotonicTime) -> Policy? {
+  require now <= end_of_time
+  claim every history: History {
+    if @sums_up(history, micros_of(now)) { result == history.policy_at(none, micros_of(now)) }
+  }
+
   kiss = try @latest_kiss
   if kiss.is_answered or kiss.has_lapsed(now) { none } else { kiss.policy }
 }
@@ -78,8 +90,8 @@ pub fn Pace.poll(edit self, present: Policy, now: MonotonicTime) -> Verdict {
   require now <= end_of_time
   spec at = micros_of(now)
   claim every history: History {
-    if (old self).sums_up(history, present, at) {
-      history.is_fair(result, present, at) and @sums_up(history.after(result, at), present, at)
+    if (old self).sums_up(history, at) {
+      history.is_fair(result, present, at) and @sums_up(history.after(result, present, at), at)
     }
   }
 
@@ -88,6 +100,7 @@ pub fn Pace.poll(edit self, present: Policy, now: MonotonicTime) -> Verdict {
   policy = @held_policy(now) else present
   room_at = @answers.fewer_from(policy.polls)
   if now < room_at {
+    prove @answers.count_at(micros_of(room_at) - 1) >= policy.polls
     @latest_kiss = Kiss { policy, wait_ends: room_at }
     return :kiss(room_at - now)
   }
@@ -122,10 +135,8 @@ fn Pace.is_forgiven(self, now: MonotonicTime) -> Bool {
 // kissed thus keeps its place for a window after its wait, and won't find the table full.
 pub fn Pace.is_quiet(self, now: MonotonicTime) -> Bool {
   require now <= end_of_time
-  claim every history: History, policy: Policy {
-    if result and @sums_up(history, policy, micros_of(now)) {
-      history.has_lapsed(policy, micros_of(now))
-    }
+  claim every history: History {
+    if result and @sums_up(history, micros_of(now)) { history.has_lapsed(micros_of(now)) }
   }
 
   now >= @answers.fewer_from(1) and @is_forgiven(now)
