@@ -64,6 +64,11 @@ pub fn Clients.poll(edit self, client: Addr, now: MonotonicTime, rule: Rule = no
       and @events == old @events
   }
 
+  // A refused address is sent nothing, unless it's still under the limit of a kiss.
+  claim if rule is :refuse and result is not some(:refused) {
+    past.kiss is some(kiss) and micros_of(now) < kiss.due + kiss.policy.window.micros()
+  }
+
   // A refused request takes no place, and changes nothing about any client.
   claim if result is some(:refused) { identical(@paces, old @paces) }
   claim @policy == old @policy and @paces.max_entries == old @paces.max_entries

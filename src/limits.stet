@@ -19,6 +19,12 @@ pub const no_rule = Rule.allow(Settings {})
 pub fn Rule.policy(self, options: Policy) -> Policy? {
   claim (result is none) == (self is :refuse)
   claim if self == no_rule { result == options }
+  claim if self is :allow(settings) and result is some(policy) {
+    policy.polls == (settings.polls else options.polls)
+      and policy.window == (settings.window else options.window)
+      and policy.drop_after == (settings.drop_after else options.drop_after)
+      and policy.drop_for == (settings.drop_for else options.drop_for)
+  }
 
   :allow(settings) = self else return none
   Policy {
@@ -33,10 +39,18 @@ pub data Line { number: Int, rule: Rule }
 
 pub type Limits { lines: Table<Line> = Table.new() }
 
-pub fn Limits.empty() -> Limits { Limits {} }
+pub fn Limits.empty() -> Limits {
+  claim every client: Addr { result.line_for(client) is none }
+
+  Limits {}
+}
 
 // The line with the smallest network that holds the client.
-pub fn Limits.line_for(self, client: Addr) -> Line? { @lines.longest_match(client) }
+pub fn Limits.line_for(self, client: Addr) -> Line? {
+  claim never panics
+
+  @lines.longest_match(client)
+}
 
 pub fn Limits.replace(edit self, take new: Limits) { self = new }
 
@@ -51,6 +65,8 @@ const blank = ascii_set(" \t")
 
 // A comment can be in any encoding. Elsewhere, what isn't UTF-8 makes its word a bad one.
 pub fn parse(contents: [u8]) -> Limits {
+  claim never panics
+
   var limits = Limits {}
   text = contents.utf8_lossy()
   for index, line in text.lines() {

@@ -18,6 +18,8 @@ pub type Snapshot { name: Text, stat: io.Stat?, contents: Contents }
 type Contents = bytes(List<u8>) | unreadable(system.FsError)
 
 pub fn read(path: Path) -> Snapshot {
+  claim never panics
+
   name = "{path}"
   read_open(name, file_details.open_yielding(path)) catch e {
     Snapshot { name, stat: io.stat(path) catch _ { none }, contents: :unreadable(e.reason) }
@@ -34,6 +36,15 @@ fn read_open(name: Str, file: io.File) -> Snapshot {
 }
 
 pub fn Snapshot.limits(self) -> Limits {
+  claim never panics
+  claim if succeeds {
+    @contents is :bytes(bytes)
+      and bytes.size > 0
+      and last limits.parse(parsed) returned whole
+      and parsed == bytes
+      and identical(result, whole)
+  }
+
   match @contents {
     :unreadable(:too_large) => fail bad_file("{@name}: the file is over 1 MiB")
     :unreadable(reason) => fail bad_file("{io.Error { path: @name, reason }}")
@@ -49,6 +60,8 @@ fn bad_file(message: LogLine) -> settings.Invalid { settings.invalid("--limits",
 
 // Puts each good version of the file after `first` in force, until it's canceled.
 pub fn watch(path: Path, first: Snapshot) {
+  claim never uses InForce except [reload]
+
   var seen = first
   while tasks.sleep(check_interval) is :woke {
     latest = read(path)
@@ -60,6 +73,11 @@ pub fn watch(path: Path, first: Snapshot) {
 }
 
 fn reload(snapshot: Snapshot) {
+  // Only a file that's good throughout changes the limits, and all at once.
+  claim if fails { InForce.replace never called }
+  claim before InForce.replace(new) { identical(new, snapshot.limits()) }
+  claim InForce.replace.calls.size <= 1
+
   // A large file takes a while to parse, and clients shouldn't have to wait for that.
   limits = cores.compute(() => snapshot.limits()) else return
   InForce.replace(limits)

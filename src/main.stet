@@ -4,6 +4,7 @@ must only panic explicitly
 import cli
 import ./clients { Clients }
 import ./explain
+import ./limits { InForce }
 import ./query
 import ./server
 
@@ -33,6 +34,11 @@ claim before Clients.poll(table, _, _, _) {
     and table.policy.window == options.window
     and table.policy.drop_after == options.drop_after
     and table.policy.drop_for == options.drop_for
+}
+
+// Without `--limits`, no client ever has a line.
+claim before InForce.replace(_) {
+  last cli.read<Command> returned :serve(options) and options.limits is not none
 }
 
 // The exit code is 2 for a bad option or limits file, and 1 for any other failure.

@@ -121,6 +121,13 @@ fn answer(
     Clients.poll.calls.size == 1
   }
 
+  // The table is given the rule of that address's line, in the limits that are in force.
+  claim before Clients.poll(_, polled, _, rule) {
+    last InForce.line_for(asked) returned line
+      and asked == polled
+      and rule == (line?.rule else no_rule)
+  }
+
   // The window is counted by the monotonic clock, as read for this request.
   claim before Clients.poll(_, _, now, _) {
     last Clock.monotonic returned reading and now == reading
