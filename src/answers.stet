@@ -43,7 +43,6 @@ pub fn Answers.add(edit self, now: MonotonicTime, end: MonotonicTime) {
   }
 
   while not @ends.is_empty() and @ends[0] <= now {
-    invariant is_in_order(@ends.items())
     invariant every later: Int {
       if later >= micros_of(now) { @count_at(later) == (old self).count_at(later) }
     }

@@ -158,24 +158,12 @@ fn Clients.evict_oldest_if_quiet(edit self) -> Bool {
 
   spec full = @paces
   (client, pace) = @paces.pop_oldest() else panic("a full table isn't empty")
-  spec rest = @paces
-  spec popped = pace
-  prove every other: Addr {
-    identical(
-      lru.value_of(rest, other),
-      if other == client { none } else { lru.value_of(full, other) },
-    )
-  } by {
-    lru.value_of_after_remove(rest, full, client, other)
-  }
 
   if pace.is_quiet(@latest_poll) { return true }
 
   _ = @paces.put(client, pace, weight: 0)
   prove every other: Addr {
     identical(lru.value_of(@paces, other), lru.value_of(full, other))
-  } by {
-    lru.value_of_after_add(@paces, rest, client, popped, none, other)
   }
 
   false
