@@ -17,8 +17,8 @@ None.
 10. If neither clock is set, and their rates differ by less than a thousandth, no sample is left out
     for a conflict.
 11. A refused address is sent nothing, unless it's still under the limit of an earlier kiss.
-12. No change of the limits file gives me a fresh allowance, or keeps the time from me if I come back
-    when my kiss said.
+12. No change of the limits file gives me a fresh allowance, or keeps the time from me if I come
+    back when my kiss said.
 13. A bad limits file never stops a running server, or changes any limit.
 
 ## Other rules
@@ -30,14 +30,17 @@ None.
   up to and including its next answer with the time, or until a whole window after its wait.
 - A refused request doesn't count, takes no place in the table, and does nothing to keep one.
 - A good limits file is taken whole within 2 seconds of a change. A bad or missing one is logged
-  once, until it changes again.
+  once, until it changes again. Any rewrite is a change, even one that says the same.
+- The limits file has to be a regular file, or a link to one. A pipe or a device is a bad file, for
+  `explain` too. A comment can be in any encoding, but a byte order mark is an error.
+- `explain` takes an IPv4-mapped `--address` as the IPv4 client that it stands for.
 - A kiss names the time left until its client will be answered. A drop begins with a last kiss that
   names its whole length, so the latest kiss is always true, though one that was ignored may not be.
 - A poll during a kiss's wait ignores that kiss, even if the kiss was lost or the network duplicated
   the poll. So a client that obeys every kiss that reaches it can still be dropped.
-- Ignored kisses are forgiven when a drop ends, or a whole window after the latest kiss's wait. That's
-  the window that the kiss was sent under. They carry over a change of limits, and if they already
-  reach a lowered `drop-after`, it's the next ignored kiss that drops the client.
+- Ignored kisses are forgiven when a drop ends, or a whole window after the latest kiss's wait.
+  That's the window that the kiss was sent under. They carry over a change of limits, and if they
+  already reach a lowered `drop-after`, it's the next ignored kiss that drops the client.
 - A drop never ends before the client's window opens, and polling during it doesn't extend it.
 - A newcomer to a full table looks at 16 clients. If none of those is quiet, it gets no reply, not
   even a kiss, however many others are. So a flood from forged addresses can keep new clients out
