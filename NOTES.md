@@ -1,14 +1,20 @@
 # Notes
 
 ## Open questions
-None.
+1. What should a released client be sent if it has no room under its present limit? The ticket says
+   that the releasing poll is sent the time, but here that would break rules 3 and 12. It happens
+   when only `drop-after` is raised while the window is still full, as with a poll at 20 in the
+   ticket's case 2, or when more answers still count than the new `polls` leaves room for. For now
+   the rules win: the client is released, but that poll gets a kiss that names the wait until
+   there's room (40 s in that case).
 
 ## Rules that must always hold
 1. My offset and delay are right to the nanosecond, for any timestamps in the protocol's range.
 2. I'm never shown a negative delay.
 3. No client is sent the time more often than its poll window allows. Each answer counts for the
    length of the window that it was sent under.
-4. If I come back when my latest kiss told me to, I'm sent the time.
+4. If I come back when my latest kiss told me to, I'm sent the time. Once I've been sent it, that
+   kiss is settled, even if a release brought the answer early.
 5. Every reply echoes my request's transmit timestamp exactly.
 6. I'm only dropped for ignoring kisses, and only for a while.
 7. The server never sends more bytes than it was sent, and never replies to a reply.
@@ -20,6 +26,8 @@ None.
 12. No change of the limits file gives me a fresh allowance, or keeps the time from me if I come
     back when my kiss said.
 13. A bad limits file never stops a running server, or changes any limit.
+14. A wait or a drop ends early only for a client whose limit is raised. So while the limits don't
+    change, nobody is released.
 
 ## Other rules
 - A client is one IP address, whatever the port. Machines behind one NAT share an allowance, and a
@@ -28,6 +36,13 @@ None.
   holds it, and from the options for whatever that line leaves out.
 - A kissed client stays wholly under the limit that it was kissed under, even if it's now refused,
   up to and including its next answer with the time, or until a whole window after its wait.
+  The one exception is a release.
+- A client's limit is raised if its present one has more `polls` or a higher `drop-after` than the
+  one that it was kissed under, even if the other is lower. A refusal is never a raise.
+- A poll during a wait or a drop releases its client, if the limit is raised at that moment. The
+  wait or the drop ends there, its ignored kisses are forgiven, and it goes by its present limit,
+  starting with that poll. If that leaves no room, its new kiss can end later than the old one did.
+- A release from a drop is logged, even if that poll gets a kiss, up to 20 times a minute.
 - A refused request doesn't count, takes no place in the table, and does nothing to keep one.
 - A good limits file is taken whole within 2 seconds of a change. A bad or missing one is logged
   once, until it changes again. Any rewrite is a change, even one that says the same.
@@ -36,17 +51,18 @@ None.
 - `explain` takes an IPv4-mapped `--address` as the IPv4 client that it stands for.
 - A kiss names the time left until its client will be answered. A drop begins with a last kiss that
   names its whole length, so the latest kiss is always true, though one that was ignored may not be.
-- A poll during a kiss's wait ignores that kiss, even if the kiss was lost or the network duplicated
-  the poll. So a client that obeys every kiss that reaches it can still be dropped.
+- Unless it releases its client, a poll during a kiss's wait ignores that kiss, even if the kiss
+  was lost or the network duplicated the poll. So a client that obeys every kiss that reaches it
+  can still be dropped.
 - Ignored kisses are forgiven when a drop ends, or a whole window after the latest kiss's wait.
   That's the window that the kiss was sent under. They carry over a change of limits, and if they
   already reach a lowered `drop-after`, it's the next ignored kiss that drops the client.
-- A drop never ends before the client's window opens, and polling during it doesn't extend it.
+- Only a release ends a drop before the client's window opens. Polling during it doesn't extend it.
 - A newcomer to a full table looks at 16 clients. If none of those is quiet, it gets no reply, not
   even a kiss, however many others are. So a flood from forged addresses can keep new clients out
   while it lasts, and for up to a drop and a window afterward.
-- A kissed client keeps its place in the table for one window after its wait. If it comes back later
-  than that and the table is full, it's a newcomer like any other.
+- A kissed client keeps its place in the table for one window after its wait or its release. If it
+  comes back later than that and the table is full, it's a newcomer like any other.
 - The table is only in memory, so a restart gives every client a fresh allowance.
 - A datagram that isn't a well-formed request gets no reply, and doesn't count as a poll. The same
   goes for a request that has no sender's address, as when that's forged as `[::]:0`.
