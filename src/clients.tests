@@ -148,13 +148,114 @@ test "a refused request doesn't hide its quiet client from a newcomer" {
   expect clients.poll(:v4(101), now + 10s) == :time
 }
 
+const strict = "polls=2 window=60s drop-after=1 drop-for=300s"
+
+// The verdicts for these stages, once the client has been dropped from 3 until 303.
+fn verdicts_after_drop(stages: [(Str, List<Int>)]) -> List<Verdict?> {
+  dropped: (Str, List<Int>) = (strict, [0, 1, 2, 3])
+  all = verdicts([dropped] + stages)
+  expect all[..4] == [:time, :time, :kiss(58s), :last_kiss(300s)]
+  all[4..]
+}
+
+test "more polls end a drop, and the client can be dropped again under them" {
+  expect verdicts_after_drop([(strict.replace("polls=2", "polls=5"), [20, 21, 22, 23, 24, 25])])
+    == [:time, :time, :time, :kiss(37s), :last_kiss(300s), :silence]
+}
+
+test "a higher drop-after ends a drop" {
+  patient = strict.replace("drop-after=1", "drop-after=3")
+  expect verdicts_after_drop([(patient, [100, 101, 102, 103, 104, 105])])
+    == [:time, :time, :kiss(58s), :kiss(57s), :kiss(56s), :last_kiss(300s)]
+}
+
+test "no other change ends a drop" {
+  line = each(
+    strict,
+    "polls=1 window=60s drop-after=1 drop-for=300s",
+    "polls=2 window=10s drop-after=1 drop-for=300s",
+    "polls=2 window=60s drop-after=1 drop-for=5s",
+    "refuse",
+  )
+  expect verdicts_after_drop([(line, [100, 303])]) == [:silence, :time]
+}
+
+test "a raise that's taken back before the client polls releases nobody" {
+  expect verdicts_after_drop([("polls=5", []), (strict, [100])]) == [:silence]
+}
+
+test "a raise can come from the options" {
+  start = Clock.monotonic()
+  var clients = Clients.new(defaults, 1)
+  for time in 0..4 {
+    _ = clients.poll_under("0.0.0.0/0 {strict}", "10.0.0.1", start + time * 1s)
+  }
+
+  for time in 20..=25 {
+    expect clients.poll_under("#", "10.0.0.1", start + time * 1s) == :time
+  }
+
+  expect clients.poll_under("#", "10.0.0.1", start + 26s) == :kiss(34s)
+}
+
+test "a raise for one address releases no other" {
+  start = Clock.monotonic()
+  file = "0.0.0.0/0 {strict}"
+  var clients = Clients.new(defaults, 2)
+  for time in 0..4 {
+    for address in ["10.0.0.1", "10.0.0.2"] {
+      _ = clients.poll_under(file, address, start + time * 1s)
+    }
+  }
+
+  raised = "{file}\n10.0.0.1 polls=5"
+  expect clients.poll_under(raised, "10.0.0.1", start + 20s) == :time
+  expect clients.poll_under(raised, "10.0.0.2", start + 20s) == :silence
+}
+
+test "a raise ends a wait, and forgives the kisses that were ignored" {
+  expect verdicts([
+    ("polls=1 window=60s drop-after=3", [0, 1, 2, 3]),
+    ("polls=2 window=60s drop-after=3", [5, 6, 7, 8, 9]),
+  ])[3..] == [:kiss(57s), :time, :kiss(54s), :kiss(53s), :kiss(52s), :last_kiss(300s)]
+}
+
+test "a release settles the kiss, so a refusal or a lower limit then applies at once" {
+  expect verdicts_after_drop([("polls=5", [20]), ("refuse", [20, 303])])
+    == [:time, :refused, :refused]
+  expect verdicts_after_drop([("polls=5", [20]), ("polls=1", [21])]) == [:time, :kiss(63s)]
+}
+
+test "a client that sits out its wait is answered under its old limit, despite a raise" {
+  expect verdicts([("polls=1 window=10s", [0, 1]), ("polls=2 window=60s", [10, 10, 10])])[2..]
+    == [:time, :time, :kiss(10s)]
+}
+
+test "a released client whose window is full is kissed under its present limit" {
+  patient = strict.replace("drop-after=1", "drop-after=3")
+  expect verdicts_after_drop([(patient, [20, 21, 22, 60])])
+    == [:kiss(40s), :kiss(39s), :kiss(38s), :time]
+  expect verdicts_after_drop([("polls=1 drop-after=3", [60, 61])]) == [:kiss(1s), :time]
+
+  // Here `polls` is raised, but not past the answers that still count.
+  expect verdicts([("polls=4", [0, 1, 2, 3]), ("polls=1", [4]), ("polls=2", [5, 66])])[4..]
+    == [:kiss(63s), :kiss(61s), :time]
+}
+
+test "raising drop-after again and again wins a client no extra answer" {
+  lines = List.filled_by(50, n => "polls=2 drop-after={n + 1}")
+  var stages = List<(Str, List<Int>)>()
+  for time, line in lines { stages.push((line, [time, time])) }
+  expect verdicts(stages).count(verdict => verdict == :time) == 2
+}
+
 // A plain version of the rules for one client, which remembers every answer and is never evicted.
 // Its times count from the start of the test.
 type Model {
   counts_until: List<Duration> = [],
   come_back_at: Duration = 0s,
   kissed_under: Policy? = none,
-  is_answered: Bool = false,
+  is_settled: Bool = false,
   is_dropped: Bool = false,
   ignored: Int = 0,
 }
@@ -163,9 +264,19 @@ fn Model.was_kissed_lately(self, now: Duration) -> Bool {
   @kissed_under is some(policy) and now < @come_back_at + policy.window
 }
 
+fn Model.release_if_raised(edit self, present: Policy?, now: Duration) {
+  (some(was), some(limit)) = (@kissed_under, present) else return
+  if now < @come_back_at and (limit.polls > was.polls or limit.drop_after > was.drop_after) {
+    @come_back_at = now
+    @is_settled = true
+    @is_dropped = false
+    @ignored = 0
+  }
+}
+
 // Both policies are none for a client that's refused.
 fn Model.policy(self, present: Policy?, now: Duration) -> Policy? {
-  if @was_kissed_lately(now) and not @is_answered { @kissed_under } else { present }
+  if @was_kissed_lately(now) and not @is_settled { @kissed_under } else { present }
 }
 
 fn Model.poll(edit self, policy: Policy, now: Duration) -> Verdict {
@@ -183,8 +294,8 @@ fn Model.poll(edit self, policy: Policy, now: Duration) -> Verdict {
   @is_dropped = false
   var wait = 0s
   while @counts_until.count(end => now + wait < end) >= policy.polls { wait += 1s }
-  @is_answered = wait == 0s
-  if @is_answered {
+  @is_settled = wait == 0s
+  if @is_settled {
     @counts_until.push(now + policy.window)
     return :time
   }
@@ -265,6 +376,7 @@ test "the table agrees with the model however the limits change" (
         is_full = not has_room_for_both and models[Int(not client)].is_owed_a_place(now)
         edit model = models[Int(client)]
         verdict = clients.poll(:v4(u32(Int(client))), start + now, rule)
+        model.release_if_raised(present, now)
         match model.policy(present, now) {
           none => expect verdict == :refused
           some(_) if is_full => expect verdict is none

@@ -15,6 +15,10 @@ pub type Patience = Int where it >= 1
 // ignores `drop_after` kisses is dropped for `drop_for`.
 pub data Policy { polls: Polls, window: Period, drop_after: Patience, drop_for: Period }
 
+fn Policy.is_raised_from(self, earlier: Policy) -> Bool {
+  @polls > earlier.polls or @drop_after > earlier.drop_after
+}
+
 // A drop begins with a kiss that names its length. Without that, the client's latest kiss would
 // promise an answer too soon.
 pub type Verdict = time | kiss(wait: Duration) | last_kiss(wait: Duration) | silence | refused
@@ -26,10 +30,10 @@ pub type Pace {
 }
 
 data Kiss {
-  policy: Policy,             // the one that it was sent under
-  wait_ends: MonotonicTime,   // a poll before then ignores it
-  is_last: Bool = false,      // whether it began a drop
-  is_answered: Bool = false,  // whether the client has been sent the time since
+  policy: Policy,            // the one that it was sent under
+  wait_ends: MonotonicTime,  // a poll before then ignores it
+  is_last: Bool = false,     // whether it began a drop
+  is_settled: Bool = false,  // whether the client has been sent the time since, or released
 }
 
 fn Kiss.has_lapsed(self, now: MonotonicTime) -> Bool { now >= @wait_ends + @policy.window }
@@ -45,9 +49,7 @@ pub spec fn Pace.sums_up(self, history: History, now: Int) -> Bool {
     and 0 <= @ignored_kisses <= history.ignored
     and (if history.is_told_to_wait(now) { @ignored_kisses >= history.ignored_in_a_row })
     and match history.kiss {
-      none => if @latest_kiss is some(kiss) {
-        kiss.is_answered and micros_of(kiss.wait_ends) <= now
-      }
+      none => if @latest_kiss is some(kiss) { kiss.is_settled and micros_of(kiss.wait_ends) <= now }
       some(promise) => @remembers(promise, history.is_dropped, now)
         and promise.due <= now + max(history.longest_window, promise.policy.drop_for.micros())
         and every later: Int {
@@ -63,7 +65,7 @@ spec fn Pace.remembers(self, promise: Promise, is_last: Bool, now: Int) -> Bool 
   kiss.policy == promise.policy
     and micros_of(kiss.wait_ends) == promise.due
     and kiss.is_last == is_last
-    and not kiss.is_answered
+    and not kiss.is_settled
 }
 
 pub fn Pace.new() -> Pace {
@@ -82,7 +84,7 @@ pub fn Pace.held_policy(self, now: MonotonicTime) -> Policy? {
   }
 
   kiss = try @latest_kiss
-  if kiss.is_answered or kiss.has_lapsed(now) { none } else { kiss.policy }
+  if kiss.is_settled or kiss.has_lapsed(now) { none } else { kiss.policy }
 }
 
 // `present` is the client's policy, unless it's still under that of a kiss.
@@ -95,7 +97,11 @@ pub fn Pace.poll(edit self, present: Policy, now: MonotonicTime) -> Verdict {
     }
   }
 
-  if @latest_kiss is some(kiss) and now < kiss.wait_ends { return @ignore(kiss, now) }
+  if @latest_kiss is some(kiss) and now < kiss.wait_ends {
+    if not present.is_raised_from(kiss.policy) { return @ignore(kiss, now) }
+    @release(kiss, now)
+  }
+
   if @is_forgiven(now) { @ignored_kisses = 0 }
   policy = @held_policy(now) else present
   room_at = @answers.fewer_from(policy.polls)
@@ -106,7 +112,7 @@ pub fn Pace.poll(edit self, present: Policy, now: MonotonicTime) -> Verdict {
   }
 
   @answers.add(now, now + policy.window)
-  if edit @latest_kiss is some(kiss) { kiss.is_answered = true }
+  if edit @latest_kiss is some(kiss) { kiss.is_settled = true }
   :time
 }
 
@@ -123,6 +129,13 @@ fn Pace.ignore(edit self, kiss: Kiss, now: MonotonicTime) -> Verdict {
   @latest_kiss = Kiss { policy: kiss.policy, wait_ends, is_last: true }
   @ignored_kisses = 0
   :last_kiss(wait_ends - now)
+}
+
+// Ends the kiss's wait early. The client's answers still count, so it may yet have to wait for
+// room.
+fn Pace.release(edit self, kiss: Kiss, now: MonotonicTime) {
+  @latest_kiss = Kiss { ..kiss, wait_ends: now, is_settled: true }
+  @ignored_kisses = 0
 }
 
 // Being sent the time isn't enough, since a client that ignores every kiss gets that once a window.

@@ -117,15 +117,14 @@ test "a kissed client that stays away is let go a window after its wait" {
   expect verdicts_under(kissed + under(one_a_minute, [20s, 20s])).last() == :kiss(60s)
 }
 
-test "ignored kisses carry over to a lower drop-after, and a drop outlasts a higher limit" {
+test "ignored kisses carry over to a lower drop-after, and a higher limit ends the drop" {
   patient = Policy { ..one_in_ten, drop_after: 4 }
   strict = Policy { ..one_in_ten, drop_after: 2, drop_for: 50s }
   generous = Policy { ..patient, polls: 100 }
   polls = under(patient, [0s, 1s, 2s, 3s, 4s])
     + under(strict, [10s, 11s, 12s])
     + under(generous, [30s, 62s])
-  expect verdicts_under(polls)[4..]
-    == [:kiss(6s), :time, :kiss(9s), :last_kiss(50s), :silence, :time]
+  expect verdicts_under(polls)[4..] == [:kiss(6s), :time, :kiss(9s), :last_kiss(50s), :time, :time]
 }
 
 test "ignored kisses are forgiven by the window that the latest kiss was sent under" {
@@ -134,4 +133,13 @@ test "ignored kisses are forgiven by the window that the latest kiss was sent un
   expect verdicts_under(two_ignored + under(changed, [19s, 20s - 1us, 21s])).last()
     == :last_kiss(60s)
   expect verdicts_under(two_ignored + under(changed, [19s, 20s, 21s])).last() == :kiss(8s)
+}
+
+test "a released client keeps its place for a window after its release, not after its drop" {
+  start = Clock.monotonic()
+  var pace = Pace.new()
+  for _ in 0..5 { _ = pace.poll(one_in_ten, start) }
+  expect pace.poll(Policy { ..two_in_ten, window: 1s }, start + 5s) == :time
+  expect not pace.is_quiet(start + 15s - 1us)
+  expect pace.is_quiet(start + 15s)
 }
