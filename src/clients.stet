@@ -103,6 +103,11 @@ pub fn Clients.poll(edit self, client: Addr, now: MonotonicTime, rule: Rule = no
   verdict
 }
 
+pub fn Clients.is_dropped(self, client: Addr, now: MonotonicTime) -> Bool {
+  index = @paces.peek_index(client) else return false
+  @paces.value(index).is_dropped(now)
+}
+
 // This only peeks, so that a refused request does nothing to keep its client's place.
 fn Clients.held_policy(self, client: Addr, now: MonotonicTime) -> Policy? {
   require now <= end_of_time

@@ -397,6 +397,94 @@ test "sockets that ask while the file changes share one allowance" {
   })
 }
 
+// Runs the scenario once the socket "a" has been dropped for 300 s.
+fn with_dropped_client(scenario: fn()) {
+  with_limits("0.0.0.0/0 polls=2 window=60s drop-after=1 drop-for=300s", () => {
+    for _ in 0..2 { expect ask("a") is some(:time(..)) }
+    expect kissed_for("a") <= 60s
+    expect kissed_for("a") == 300s
+    scenario()
+  })
+}
+
+const released = `"127.0.0.1" is no longer dropped, since its limit was raised`
+
+test "a raise ends a drop at the next poll, which is logged once" {
+  with_dropped_client(() => {
+    change_limits("0.0.0.0/0 polls=5 window=60s drop-after=1 drop-for=300s")
+    since = checkpoint()
+    wait(10s)
+    expect since.log_lines().is_empty()
+    for _ in 0..3 { expect ask("a") is some(:time(..)) }
+    expect kissed_for("a") <= 50s
+    expect kissed_for("a") == 300s
+    expect ask("a") is none
+    expect since.log_lines()
+      == [released, `"127.0.0.1" keeps ignoring kisses, and is dropped for 300s`]
+  })
+}
+
+test "a release is logged even if the client has to wait for room" {
+  with_dropped_client(() => {
+    change_limits("0.0.0.0/0 polls=2 window=60s drop-after=3 drop-for=300s")
+    since = checkpoint()
+    interval = kissed_for("a")
+    expect interval < 60s and since.log_lines() == [released]
+    wait(interval)
+    expect ask("a") is some(:time(..))
+    expect since.log_lines() == [released]
+  })
+}
+
+test "a raise in a bad file, or one that's taken back, releases nobody" {
+  with_dropped_client(() => {
+    since = checkpoint()
+    if each(true, false) {
+      write_file("limits.txt", "0.0.0.0/0 polls=5\nbad")
+    } else {
+      change_limits("0.0.0.0/0 polls=5")
+      change_limits("0.0.0.0/0 polls=2 window=60s drop-after=1 drop-for=300s")
+    }
+
+    wait(90s)
+    expect ask("a") is none
+    wait(210s)
+    expect ask("a") is some(:time(..))
+    expect not since.was_logged("is no longer dropped")
+  })
+}
+
+test "a drop that runs out isn't logged as a release, though the limit was raised" {
+  with_dropped_client(() => {
+    change_limits("0.0.0.0/0 polls=5")
+    since = checkpoint()
+    wait(300s)
+    expect ask("a") is some(:time(..))
+    expect since.log_lines().is_empty()
+  })
+}
+
+test "a release from a wait isn't logged" {
+  with_limits("0.0.0.0/0 polls=1", () => {
+    expect allowance_of("client") == 1
+    change_limits("0.0.0.0/0 polls=2")
+    since = checkpoint()
+    expect allowance_of("client") == 1
+    expect since.log_lines().is_empty()
+  })
+}
+
+test "sockets that ask at once after a raise share one release and one allowance" {
+  with_dropped_client(() => {
+    change_limits("127.0.0.1 polls=5 drop-after=50")
+    since = checkpoint()
+    replies = simulate(only: [], () => tasks.map_index(4, i => ask("socket-{i}", i)))
+    expect replies.count(reply => reply is some(:time(..))) == 3
+    expect replies.count(reply => reply is some(:kiss(..))) == 1
+    expect since.log_lines() == [released]
+  })
+}
+
 test "SIGTERM stops a server that's watching its limits at once, with nothing logged" {
   with_limits("0.0.0.0/0", () => {
     wait(each(0s, 500ms, 700ms))

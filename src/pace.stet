@@ -87,6 +87,10 @@ pub fn Pace.held_policy(self, now: MonotonicTime) -> Policy? {
   if kiss.is_settled or kiss.has_lapsed(now) { none } else { kiss.policy }
 }
 
+pub fn Pace.is_dropped(self, now: MonotonicTime) -> Bool {
+  @latest_kiss is some(kiss) and kiss.is_last and now < kiss.wait_ends
+}
+
 // `present` is the client's policy, unless it's still under that of a kiss.
 pub fn Pace.poll(edit self, present: Policy, now: MonotonicTime) -> Verdict {
   require now <= end_of_time

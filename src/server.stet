@@ -154,8 +154,9 @@ fn answer(
   client = endpoint.address
   line = InForce.line_for(client)
   now = Clock.monotonic()
+  was_dropped = clients.is_dropped(client, now)
   verdict = clients.poll(client, now, line?.rule else no_rule)
-  log.report(client, verdict, now, line)
+  log.report(client, verdict, now, line, was_dropped)
   reply: wire.Packet = match (verdict else return) {
     :time => :time(origin, received, wall_clock.now())
     :kiss(wait) | :last_kiss(wait) => :kiss(origin, wait.micros() * 1000)
@@ -182,18 +183,26 @@ type EventLog {
   drops: Window = Window.new(),
   full_table: Window = Window.new(),
   refusals: Window = Window.new(),
+  releases: Window = Window.new(),
 }
 
-// Tells the operator why a client is getting no replies.
+// Tells the operator why a client is getting no replies, and when a release ends its drop.
 fn EventLog.report(
   edit self,
   client: Addr,
   verdict: Verdict?,
   now: MonotonicTime,
   line: Line? = none,
+  was_dropped: Bool = false,
 ) {
   if verdict is some(:last_kiss(wait)) and @drops.try_take(log_limit, now) is :allowed {
     Log.line("{client} keeps ignoring kisses, and is dropped for {wait}")
+  }
+
+  if was_dropped
+      and verdict is not some(:silence)
+      and @releases.try_take(log_limit, now) is :allowed {
+    Log.line("{client} is no longer dropped, since its limit was raised")
   }
 
   if verdict is none and @full_table.try_take(log_limit, now) is :allowed {

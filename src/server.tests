@@ -28,6 +28,21 @@ test "refusals are logged up to a limit of their own" {
   expect Log.line.calls.size == 61
 }
 
+test "releases from a drop are logged up to a limit of their own" {
+  now = Clock.monotonic()
+  line = Line { number: 2, rule: :refuse }
+  var log = EventLog {}
+  for verdict in [some(Verdict.refused), none, :last_kiss(1s)] {
+    for _ in 0..100 { log.report(someone, verdict, now, line) }
+  }
+
+  for _ in 0..100 { log.report(someone, :time, now, was_dropped: true) }
+  log.report(someone, :time, now + 1m - 1us, was_dropped: true)
+  expect Log.line.calls.size == 80
+  log.report(someone, :time, now + 1m, was_dropped: true)
+  expect Log.line.calls.size == 81
+}
+
 // Many clients at once, each at an address of its own.
 const policy = Policy { polls: 2, window: 10s, drop_after: 3, drop_for: 30s }
 
