@@ -119,6 +119,23 @@ def test_a_link_that_is_pointed_at_another_file():
         assert s.allowance("127.1.0.1") == 2
 
 
+def test_a_full_table_of_dropped_clients_is_released():
+    addresses = ["127.1.%d.%d" % divmod(n, 256) for n in range(65_536)]
+    with server("0.0.0.0/0 polls=1 window=1h drop-after=1 drop-for=2h") as s:
+        for address in addresses:
+            assert s.allowance(address) == 1
+            assert s.allowance(address) == 0  # This ignores the kiss.
+        new = s.file.with_name("new")
+        new.write_text("0.0.0.0/0 polls=3 window=1h")
+        new.rename(s.file)
+        while (line := s.log.get(timeout=2)) != "limits reloaded\n":
+            assert "is dropped" in line, line
+        for address in addresses:
+            assert s.allowance(address) == 2
+        for address in addresses[:20]:
+            assert s.log.get(timeout=10).startswith(f'"{address}" is no longer dropped')
+
+
 def test_the_largest_file_is_taken_in_time_during_a_flood():
     def flood(s, done):
         with s.client("127.0.0.2") as sock:
@@ -147,4 +164,5 @@ test_refusals_on_a_socket_for_both_families()
 test_bad_files_change_nothing()
 test_a_rewrite_that_keeps_the_size_and_date()
 test_a_link_that_is_pointed_at_another_file()
+test_a_full_table_of_dropped_clients_is_released()
 test_the_largest_file_is_taken_in_time_during_a_flood()
