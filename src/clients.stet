@@ -69,6 +69,27 @@ pub fn Clients.poll(edit self, client: Addr, now: MonotonicTime, rule: Rule = no
     past.kiss is some(kiss) and micros_of(now) < kiss.due + kiss.policy.window.micros()
   }
 
+  // A wait or a drop ends early only for a client whose limit is raised.
+  claim if past.kiss is some(kiss) and micros_of(now) < kiss.due {
+    (present is some(limit)
+        and (limit.polls > kiss.policy.polls or limit.drop_after > kiss.policy.drop_after))
+      or match result {
+        some(:kiss(wait) | :last_kiss(wait)) =>
+          not past.is_dropped and micros_of(now) + wait.micros() >= kiss.due
+        some(:silence) => past.is_dropped
+        some(:time | :refused) | none => false
+      }
+  }
+
+  // A released client always hears back, and is sent the time exactly when it has room.
+  claim if past.is_released(present, micros_of(now)) and present is some(limit) {
+    if past.answers_in_window(micros_of(now)) < limit.polls {
+      result is some(:time)
+    } else {
+      result is some(:kiss(_))
+    }
+  }
+
   // A refused request takes no place, and changes nothing about any client.
   claim if result is some(:refused) { identical(@paces, old @paces) }
   claim @policy == old @policy and @paces.max_entries == old @paces.max_entries

@@ -12,9 +12,9 @@ pub spec data Promise { due: Int, policy: Policy }
 pub spec data History {
   answers: List<Answer> = [],  // each time that the client was sent the time
   longest_window: Int = 0,     // of those that the answers were sent under
-  kiss: Promise? = none,       // its latest kiss, unless it has been answered
+  kiss: Promise? = none,       // its latest kiss, unless it has been answered or released
   is_dropped: Bool = false,    // whether that was a last kiss
-  ignored: Int = 0,            // how many kisses it has ignored since it was last dropped
+  ignored: Int = 0,            // how many kisses it has ignored since its last drop or release
   ignored_in_a_row: Int = 0,   // how many of those were during the latest wait
 } where ignored >= 0 and 0 <= longest_window <= 8784h.micros()
 
@@ -28,9 +28,30 @@ pub spec fn History.policy_at(self, present: Policy?, now: Int) -> Policy? {
   }
 }
 
+// Whether a poll would release the client. A refusal is never a raise.
+pub spec fn History.is_released(self, present: Policy?, now: Int) -> Bool {
+  @kiss is some(kiss)
+    and now < kiss.due
+    and present is some(policy)
+    and (policy.polls > kiss.policy.polls or policy.drop_after > kiss.policy.drop_after)
+}
+
+// What a poll is judged by. A release wipes out everything but the client's answers.
+spec fn History.at_poll(self, present: Policy?, now: Int) -> History {
+  if @is_released(present, now) { @answers_only() } else { self }
+}
+
+spec fn History.answers_only(self) -> History {
+  History { answers: @answers, longest_window: @longest_window }
+}
+
 pub spec fn History.after(self, verdict: Verdict, present: Policy?, now: Int) -> History {
+  @at_poll(present, now).with_verdict(verdict, present, now)
+}
+
+spec fn History.with_verdict(self, verdict: Verdict, present: Policy?, now: Int) -> History {
   policy = @policy_at(present, now) else return self
-  kept = History { answers: @answers, longest_window: @longest_window }
+  kept = @answers_only()
   match verdict {
     :time => History {
       answers: @answers + [Answer { at: now, policy }],
@@ -100,8 +121,9 @@ pub spec fn History.is_told_to_wait(self, now: Int) -> Bool {
 }
 
 pub spec fn History.is_fair(self, verdict: Verdict, present: Policy?, now: Int) -> Bool {
-  @keeps_promise(verdict, present, now) and match @policy_at(present, now) {
-    some(policy) => verdict is not :refused and @is_fair_under(verdict, policy, now)
+  past = @at_poll(present, now)
+  @keeps_promise(verdict, present, now) and match past.policy_at(present, now) {
+    some(policy) => verdict is not :refused and past.is_fair_under(verdict, policy, now)
     none => verdict is :refused
   }
 }
@@ -175,7 +197,8 @@ pub spec fn history_of(events: [Event], client: Addr) -> History {
   }
 }
 
-// While a client's policy doesn't change, as without `--limits`, it's never under any other.
+// While a client's policy doesn't change, as without `--limits`, it's never under any other, and
+// is never released.
 pub proof fn one_policy_covers_all(events: [Event], client: Addr, policy: Policy) {
   require every event in events {
     if event.client == client { event.present == policy }
@@ -185,6 +208,7 @@ pub proof fn one_policy_covers_all(events: [Event], client: Addr, policy: Policy
   claim every answer in history.answers { answer.policy == policy }
   claim if history.kiss is some(kiss) { kiss.policy == policy }
   claim history.longest_window <= policy.window.micros()
+  claim every now: Int { not history.is_released(policy, now) }
 
   if events.size > 0 {
     one_policy_covers_all(events[..events.size - 1], client, policy)
