@@ -55,3 +55,57 @@ README.md or NOTES.md allows each of these, but each could hurt a user. I saw th
 7. **A half-written file is put in force.** A writer paused before its `0.0.0.0/0 refuse` line, and
    a stranger was sent the time meanwhile.
 8. **A restart ends every drop,** and gives everyone a fresh allowance.
+
+## 2027-01-07, second review, at 1e0c091
+No new bug. The code hasn't changed since the review above, so its two bugs are still open, and the
+second is wider than it says.
+
+I ran the built program over loopback, where that review didn't look:
+- **Pauses and signals:** a server or a `query` that's stopped and resumed, SIGHUP, SIGINT, a second
+  server on the same port, a server that starts during a `query`, and output to a full disk.
+- **Forged senders,** all within 127.0.0.0/8: port 0, the server's own address and port, a broadcast
+  address, and 1.2 million addresses. None stopped the server.
+- **Floods** of empty, short, oversized and good datagrams. None held up a reload or a shutdown, and
+  oversized ones didn't hold up `query`'s timeout.
+- **The rules:** 14,000 random polls in real time, while the limits changed. Each got what a model
+  of NOTES.md said it should.
+- **The limits file:** about 4,000 random IPv4 and IPv6 files and 4,000 damaged addresses, compared
+  with Python's `ipaddress`. They differed only in that zones and a prefix such as `/010` are
+  refused. Also UTF-16, NULs, terminal escapes, odd file names and million-digit values.
+- **Memory:** 60 good and bad reloads leaked no memory or descriptors. README.md's figures hold for
+  a table full of dropped clients (21 MB), and for clients that use 4,096 polls (37 KB each).
+- **Options:** odd lengths of time, the forms of `--listen` and `--server`, and repeats.
+
+I didn't try listening on every interface, setting a real clock or a machine that sleeps.
+
+### More on bug 2 above
+It doesn't need `--interval 0s`, or reordered replies.
+- Input: `query --requests 2`, with the default interval. A scripted server lets request 1 time out.
+  Stop `query` with SIGSTOP in the pause that follows. Send it the time for request 1 and then a
+  kiss of 60 s for it, as a real server might if that request was duplicated. Resume it 0.5 s later.
+- Right: no second request, since the kiss has reached it and is over `--max-wait`. If only the kiss
+  is sent, there's none.
+- Seen: request 2 is sent, in 5 runs of 5. README.md names only `--interval 0s` for this.
+
+### More known gaps, for the owner to decide
+README.md or NOTES.md allows each of these, or says nothing of it. I saw them all.
+1. **A server that stalls drops a client that never asked too often.** With the default limits, I
+   ran `query --requests 20 --interval 9s`, and stopped the server for 134 s. On resuming, it took
+   the 13 waiting requests as a burst, logged that the client `keeps ignoring kisses`, and dropped
+   it for 5 minutes. All 13 had arrived before the first kiss was sent, and `query` sent nothing
+   after it. Under `--polls 1 --window 1s`, a stall of 12 s did the same. NOTES.md says that an
+   obedient client can be dropped, but names only lost kisses and duplicated polls.
+2. **A repeated option silently replaces the earlier one.** With `--limits a --limits b`, an address
+   that `a` refuses is sent the time, and nothing warns of it. Likewise, `--listen` given for IPv4
+   and again for IPv6 serves only the second. A setting that's repeated in the file is an error.
+3. **Correcting a mistyped `window` doesn't help a client that has used it up.** Under
+   `polls=1 window=64h`, put right to `64s`, the client was still told to wait 64 hours. It takes a
+   higher `polls` or a restart. If a kissed client sits its wait out, its next answer counts for
+   the old window too, so it waits that long twice (seen with 3 s put right to 100 ms).
+4. **SIGHUP ends the server, with nothing logged.** An operator may send it to reload the limits,
+   as with many daemons. The restart then gives everyone a fresh allowance.
+5. **A flood of under a second keeps new clients out for a whole window.** After one request from
+   each of 70,000 forged addresses, a `query` got no reply at 55 s, and got the time at 67 s. The
+   forged addresses used up the log's 20 lines, so it never named the real client.
+6. **`query` gives up over a wait that it would have sat out anyway.** With `--interval 15s`, a kiss
+   of 12 s for request 1 made it exit with 1 at once, since that's over the default `--max-wait`.
