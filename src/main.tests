@@ -494,3 +494,48 @@ test "SIGTERM stops a server that's watching its limits at once, with nothing lo
     expect since.log_lines().is_empty()
   })
 }
+
+// Starts the server as a process that can be sent any signal.
+fn start_server(options: Str) -> scenarios.HostProcess {
+  process = scenarios.start_command("serve --listen :8090 {options}")
+  expect becomes_true(1s, () => process.stdout().contains("listening on"))
+  process
+}
+
+test "SIGHUP doesn't end the server, or change an allowance, a wait or a drop" {
+  scenarios.run(main, autostart: false, () => {
+    process = start_server("--polls 1 --window 60s --drop-after 1")
+    expect ask_from("client") is some(:time(..))
+    wait(1s)
+    process.signal(:hup)
+    wait(1s)
+    expect ask_from("client") == :kiss(7, 58_000_000_000)
+    wait(1s)
+    expect ask_from("client") == :kiss(7, 300_000_000_000)
+    for _ in 0..2 { process.signal(:hup) }
+    wait(2s)
+    expect ask_from("client") is none
+    expect ask_from("other") is some(:time(..))
+    address = scenarios.host("client").address()
+    expect process.stderr() == "\"{address}\" keeps ignoring kisses, and is dropped for 300s\n"
+    process.signal(each(:term, :int))
+    expect process.wait_for_exit(1s) == 0
+  })
+}
+
+test "SIGHUP neither reloads the limits nor keeps a change from being taken" {
+  scenarios.run(main, autostart: false, files: [("limits.txt", "127.0.0.1 refuse\n")], () => {
+    process = start_server("--limits limits.txt")
+    process.signal(:hup)
+    wait(3s)
+    expect ask("a") is none and not process.stderr().contains("limits reloaded")
+
+    write_file("limits.txt", "{scenarios.host("other").address()} refuse\n")
+    process.signal(:hup)
+    expect becomes_true(2s, () => process.stderr().contains("limits reloaded"))
+    expect ask("a") is some(:time(..))
+    expect ask_from("other") is none
+    wait(3s)
+    expect process.stderr().count("limits reloaded") == 1
+  })
+}

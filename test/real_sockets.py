@@ -2,6 +2,7 @@
 """Checks the built program over real sockets, with packets written from README.md's layout."""
 import contextlib
 import os
+import signal
 import socket
 import struct
 import subprocess
@@ -135,6 +136,21 @@ def test_a_flood_does_not_hold_up_a_shutdown():
         time.sleep(0.5)
 
 
+def test_sighup_is_ignored_from_the_ready_line_until_the_end():
+    for stop in [signal.SIGTERM, signal.SIGINT]:
+        with server("--polls", "1", "--drop-after", "1") as process, client(0) as sock:
+            for kind in [b"T", b"K", b"K"]:
+                process.send_signal(signal.SIGHUP)
+                time.sleep(0.1)
+                assert process.poll() is None and ask(sock)[0] == kind
+            assert ask(sock, timeout=0.3) is None
+            process.send_signal(stop)
+            end = time.monotonic() + 10
+            while process.poll() is None and time.monotonic() < end:
+                process.send_signal(signal.SIGHUP)
+            assert process.poll() == 0
+
+
 test_times_are_this_machines()
 test_a_server_whose_clock_is_put_right()
 test_a_long_run_keeps_every_sample()
@@ -142,3 +158,4 @@ test_a_kiss_is_long_enough()
 test_the_largest_window()
 test_a_full_table()
 test_a_flood_does_not_hold_up_a_shutdown()
+test_sighup_is_ignored_from_the_ready_line_until_the_end()
