@@ -32,11 +32,15 @@ pub fn run(options: Options) {
   if first is some(snapshot) { InForce.replace(snapshot.limits()) }
   var clients = Clients.new(Policy { polls, window, drop_after, drop_for }, max_clients)
   _serving = serving.begin()
+  ignore_sighup()
   socket = net.listen_udp(listen.host, listen.port)
   port = LocalPort.of_socket(socket) else fail SocketFailed {}
   Console.line("listening on {listen.line_with_port(port)}")
   tasks.cancel_when(() => serve(socket, edit clients), () => watch_until_term(path, first))
 }
+
+// This returns at once, and from then on SIGHUP is only counted. A changed file needs no signal.
+fn ignore_sighup() { _ = Reload.wait(-1) }
 
 fn watch_until_term(path: Path?, first: Snapshot?) {
   if path is some(file) and first is some(snapshot) {
