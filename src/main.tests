@@ -208,6 +208,43 @@ test "a bad option is refused" {
   })
 }
 
+// Runs the command where it would otherwise work, and expects it to do nothing but complain.
+fn expect_repeat_refused(command: Str, option: Str) {
+  scenarios.run(main, autostart: false, files: [("a", "127.0.0.2 refuse"), ("b", "::1")], () => {
+    socket = net.listen_udp("127.0.0.1", 12300)
+    process = scenarios.start_command(command)
+    expect process.wait_for_exit(1m) == 2 and process.stdout() == ""
+    expect process.stderr().contains("{option} was given twice")
+    var datagram = List<u8>()
+    expect Udp.receive_now(socket, edit datagram, 100) is :empty
+  })
+}
+
+test "a repeated option is refused" {
+  (command, option) = each(
+    ("serve --listen 127.0.0.1:0 --limits a --limits b", "--limits"),
+    ("serve --listen 127.0.0.1:0 --listen [::1]:0", "--listen"),
+    ("serve --listen 127.0.0.1:0 --polls 4 --polls=4", "--polls"),
+    ("query --server 127.0.0.1:12300 --requests 1 --requests 2", "--requests"),
+    ("explain --limits a --limits b --address 127.0.0.2", "--limits"),
+  )
+
+  expect_repeat_refused(command, option)
+}
+
+test "no option of any command can be repeated, even with the same value" {
+  command = each(
+    "serve --listen=127.0.0.1:0 --polls=8 --window=64s --drop-after=4 --drop-for=5m"
+      + " --max-clients=9 --limits=a",
+    "query --server=127.0.0.1:12300 --requests=4 --interval=1s --timeout=1s --max-wait=10s",
+    "explain --limits=a --address=::1",
+  )
+
+  words = command.words().list()
+  repeat = words[each(1..words.size)]
+  expect_repeat_refused("{command} {repeat}", repeat.cut('=').0)
+}
+
 test "SIGTERM stops the server at once" {
   with_server(() => {
     since = checkpoint()
