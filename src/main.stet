@@ -43,7 +43,7 @@ claim before InForce.replace(_) {
 
 // The exit code is 2 for a bad option or limits file, and 1 for any other failure.
 pub fn main() {
-  match cli.read<Command>("timesync") {
+  match cli.read<Command>("timesync", reject_repeats: true) {
     :serve(options) => server.run(options)
     :query(options) => query.run(options)
     :explain(options) => explain.run(options)
