@@ -298,6 +298,22 @@ test "a bad line in the limits file is named" {
   })
 }
 
+const hidden_refusal = "# office\r127.0.0.2 refuse\r"
+
+test "a carriage return with no line feed after it makes the file bad, in a comment too" {
+  scenarios.run(main, autostart: false, () => {
+    (contents, number) = each(
+      (hidden_refusal, 1),
+      ("127.0.0.3 refuse\r\n# office\r127.0.0.2 refuse\n", 2),
+      ("127.0.0.2 refuse\n# end\r", 2),
+    )
+    write_file("limits.txt", contents)
+    result = run_with_limits("limits.txt")
+    expect result.exit_code == 2 and result.stdout == ""
+    expect result.stderr.contains("line {number}: ") and result.stderr.contains("carriage return")
+  })
+}
+
 test "a limits file that's empty, missing or a folder is refused" {
   scenarios.run(main, autostart: false, files: [("empty", ""), ("folder/file", "::1")], () => {
     (name, problem) = each(
@@ -382,6 +398,18 @@ test "a bad or missing file is logged once and changes nothing, and a good one i
     expect allowance_of("third") == 5
     wait(6s)
     expect since.log_lines()[2..] == ["limits reloaded"]
+  })
+}
+
+test "a file that would lose a refusal unseen is logged once, and changes nothing" {
+  with_limits("127.0.0.1 refuse\n", () => {
+    for contents in [hidden_refusal] {
+      since = checkpoint()
+      write_file("limits.txt", contents)
+      wait(3s)
+      expect since.log_lines() is [line] and line.starts_with("the old limits stay")
+      expect ask("a") is none
+    }
   })
 }
 
