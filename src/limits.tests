@@ -81,6 +81,41 @@ test "any bytes are either taken or refused" (contents: List<u8>, setting: Text)
   _ = parse("::1 {each("polls", "window")}={setting}") catch _ {}
 }
 
+// A line as an editor shows it, which may refuse an address of its own.
+data ShownLine { refuses: Bool, has_comment: Bool, ending: Ending }
+
+table Ending | text: Str {
+  lf         | "\n"
+  crlf       | "\r\n"
+  cr         | "\r"
+}
+
+test "a file is taken with every line that an editor shows, or else its lone CR is named" (
+  lines: List<ShownLine>,
+) {
+  var contents = ""
+  for i, line in lines {
+    if line.refuses { contents.add("::{i} refuse") }
+    if line.has_comment { contents.add("# office") }
+    contents.add(line.ending.text)
+  }
+
+  // Only a lone CR is left, on the same line as before.
+  (before, after) = contents.replace("\r\n", "\n").cut('\r')
+  limits = parse(contents) catch e {
+    expect after is not none and e.number == before.count("\n") + 1
+    expect e.problem.unquoted().contains("carriage return")
+    return
+  }
+
+  for i, line in lines {
+    address = addr.parse("::{i}") else panic("not an address")
+    expect (limits.line_for(address)?.rule == :refuse) == line.refuses
+  }
+
+  expect after is none
+}
+
 // A network that holds the client, or else differs from it in one bit.
 data Nearby { prefix_length: u8, flipped_bit: u8? }
 
