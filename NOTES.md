@@ -29,7 +29,7 @@
 14. A wait or a drop ends early only for a client whose limit is raised. So while the limits don't
     change, nobody is released.
 15. SIGHUP never ends a running server, or changes any allowance, wait or drop.
-16. No option that I give is silently left out.
+16. No option that I give, and no line of a limits file that's taken, is silently left out.
 
 ## Other rules
 - A client is one IP address, whatever the port. Machines behind one NAT share an allowance, and a

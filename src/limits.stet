@@ -71,6 +71,12 @@ pub fn parse(contents: [u8]) -> Limits {
   text = contents.utf8_lossy()
   for index, line in text.lines() {
     number = index + 1
+
+    // An editor may show this as the end of a line, where a comment would run on past it.
+    if line.has('\r') {
+      fail BadLine { number, problem: "a carriage return has to be followed by a line feed" }
+    }
+
     words = line.cut('#').0.split_in(blank).filter(word => not word.is_empty())
     if words.is_empty() { continue }
     network = parse_network(words[0], number)

@@ -64,7 +64,8 @@ test "the first bad line is named, with what's wrong" {
     ("10.0.0.2 window=8785h", "window"),
     ("10.0.0.2 drop-after=0", "drop-after"),
     ("10.0.0.2 drop-for=0s", "drop-for"),
-    ("10.0.0.2\rrefuse", "isn't an IP address"),
+    ("10.0.0.2\rrefuse", "carriage return"),
+    ("10.0.0.2 refuse\r\r", "carriage return"),
     ("10.0.0.2\u{c}refuse", "isn't an IP address"),
     ("10.0.0.0/33", "isn't an IP address"),
     ("fe80::1%eth0", "isn't an IP address"),
