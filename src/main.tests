@@ -314,6 +314,24 @@ test "a carriage return with no line feed after it makes the file bad, in a comm
   })
 }
 
+const mark = "\u{feff}"
+
+test "a byte order mark alone is an empty file, and a second one is a bad line" {
+  scenarios.run(main, autostart: false, () => {
+    (contents, problem) = each((mark, "the file is empty"), ("{mark}{mark}", "line 1: "))
+    write_file("limits.txt", contents)
+    result = run_with_limits("limits.txt")
+    expect result.exit_code == 2 and result.stdout == "" and result.stderr.contains(problem)
+  })
+}
+
+test "a byte order mark is skipped at the start of a file that has more in it" {
+  scenarios.run(main, autostart: false, () => {
+    (rest, stdout) = each(("# office\r\n127.0.0.2 refuse\r\n", "line 2\n"), ("\n", "no line\n"))
+    expect explain_with("{mark}{rest}", "127.0.0.2") == scenarios.CommandResult { stdout }
+  })
+}
+
 test "a limits file that's empty, missing or a folder is refused" {
   scenarios.run(main, autostart: false, files: [("empty", ""), ("folder/file", "::1")], () => {
     (name, problem) = each(
@@ -403,7 +421,7 @@ test "a bad or missing file is logged once and changes nothing, and a good one i
 
 test "a file that would lose a refusal unseen is logged once, and changes nothing" {
   with_limits("127.0.0.1 refuse\n", () => {
-    for contents in [hidden_refusal] {
+    for contents in [hidden_refusal, mark] {
       since = checkpoint()
       write_file("limits.txt", contents)
       wait(3s)
