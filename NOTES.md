@@ -49,7 +49,8 @@
 - A good limits file is taken whole within 2 seconds of a change. A bad or missing one is logged
   once, until it changes again. Any rewrite is a change, even one that says the same.
 - The limits file has to be a regular file, or a link to one. A pipe or a device is a bad file, for
-  `explain` too. A comment can be in any encoding, but a byte order mark is an error.
+  `explain` too. A comment can be in any encoding. One byte order mark at the very start is skipped,
+  though it counts toward the 1 MiB. Any other is an error, unless it's in a comment.
 - `explain` takes an IPv4-mapped `--address` as the IPv4 client that it stands for.
 - A kiss names the time left until its client will be answered. A drop begins with a last kiss that
   names its whole length, so the latest kiss is always true, though one that was ignored may not be.

@@ -64,6 +64,7 @@ pub data BadLine { number: Int, problem: LogLine }
 const blank = ascii_set(" \t")
 
 // A comment can be in any encoding. Elsewhere, what isn't UTF-8 makes its word a bad one.
+// `lines` skips one byte order mark at the very start.
 pub fn parse(contents: [u8]) -> Limits {
   claim never panics
 

@@ -48,12 +48,15 @@ pub fn Snapshot.limits(self) -> Limits {
   match @contents {
     :unreadable(:too_large) => fail bad_file("{@name}: the file is over 1 MiB")
     :unreadable(reason) => fail bad_file("{io.Error { path: @name, reason }}")
-    :bytes(bytes) if bytes.is_empty() => fail bad_file("{@name}: the file is empty")
+    :bytes(bytes) if is_empty(bytes) => fail bad_file("{@name}: the file is empty")
     :bytes(bytes) => limits.parse(bytes) catch e {
       fail bad_file("{@name}, line {e.number}: {e.problem}")
     }
   }
 }
+
+// Some editors begin every file with a byte order mark, even an empty one.
+fn is_empty(contents: [u8]) -> Bool { contents.is_empty() or contents == "\u{feff}".bytes }
 
 // If main fails with this, it exits with 2.
 fn bad_file(message: LogLine) -> settings.Invalid { settings.invalid("--limits", message) }
