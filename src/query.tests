@@ -239,6 +239,63 @@ test "no request is sent during the wait of a kiss that has arrived, whenever th
   }
 }
 
+// A request that the server has received, and can answer later.
+data Asked { client: net.Peer, origin: Timestamp, at: MonotonicTime }
+
+// Returns none if no request comes within a minute.
+fn next_request(socket: net.Socket) -> Asked? {
+  var datagram = List<u8>()
+  outcome = tasks.limit_waits(1m, () => Udp.receive(socket, edit datagram, 100))
+  :ok(_, client) = outcome else return none
+  some(:request(origin)) = wire.decode(datagram) else panic("that isn't a request")
+  Asked { client, origin, at: Clock.monotonic() }
+}
+
+fn Asked.time(self) -> List<u8> { wire.encode(:time(@origin, server_time(), server_time())) }
+
+fn Asked.kiss(self, wait: Duration) -> List<u8> {
+  wire.encode(:kiss(@origin, wait.micros() * 1000))
+}
+
+// Starts the command, and runs `script` as the server once request 1 has come.
+fn after_first_request(options: Str, script: fn(net.Socket, scenarios.HostProcess, Asked)) {
+  scenarios.run(main.main, autostart: false, () => {
+    socket = net.listen_udp("127.0.0.1", 9000)
+    (process, first) = tasks.all(
+      () => scenarios.start_command("query --server 127.0.0.1:9000 {options}"),
+      () => next_request(socket),
+    )
+
+    script(socket, process, first else panic("no request came"))
+  })
+}
+
+test "a late kiss that arrives just behind a time reply is obeyed" {
+  after_first_request("--interval 0s --timeout 200ms", (socket, process, first) => {
+    wait = each(60s, 2s)
+    second = next_request(socket) else panic("no request came")
+    for datagram in [second.time(), first.kiss(wait)] {
+      _ = Udp.reply(socket, first.client, datagram)
+    }
+
+    third = next_request(socket)
+    expect third.map(asked => asked.at - second.at) == if wait == 2s { 2002ms } else { none }
+    expect process.wait_for_exit(1m) == 0 and process.stdout() == exact_report(1)
+  })
+}
+
+test "a kiss that arrives behind time replies while the command is held up is obeyed" {
+  after_first_request("--requests 2", (socket, process, first) => {
+    _ = tasks.sleep(1100ms)
+    process.signal(:stop)
+    for _ in 0..each(1, 100) { _ = Udp.reply(socket, first.client, first.time()) }
+    _ = Udp.reply(socket, first.client, first.kiss(60s))
+    _ = tasks.sleep(500ms)
+    process.signal(:cont)
+    expect next_request(socket) is none and process.exit_code() == 1
+  })
+}
+
 test "a kiss that asks for too long a wait ends the polling" {
   (result, visits) = query("", [instant, :kiss(11s)])
   expect visits.size == 2
