@@ -296,6 +296,57 @@ test "a kiss that arrives behind time replies while the command is held up is ob
   })
 }
 
+// A datagram that's about the first or the second request, or neither.
+type Arrival =
+  | time(is_for_first: Bool)
+  | kiss(is_for_first: Bool, wait: Tenths)
+  | long_kiss(is_for_first: Bool)
+  | stray_kiss
+  | junk(size: u8)
+
+test "every kiss that has arrived when a request is due is obeyed, whatever came ahead of it" (
+  interval: Tenths,
+  stopped_after: Tenths,
+  stopped_for: Tenths,
+  arrivals: List<Arrival>,
+) {
+  options = "--requests 3 --timeout 1s --interval {interval * 100}ms"
+  after_first_request(options, (socket, process, first) => {
+    second = next_request(socket) else panic("no request came")
+
+    // It's stopped while it awaits the reply, or in the pause after that.
+    _ = tasks.sleep(min(stopped_after, 9 + interval) * 100ms)
+    process.signal(:stop)
+    var waits = Map<Bool, Duration>()  // what the first kiss for each request asks
+    for arrival in arrivals {
+      datagram = match arrival {
+        :time(is_for_first) => (if is_for_first { first } else { second }).time()
+        :kiss(is_for_first, wait) => {
+          _ = waits.get_or_insert(is_for_first, wait * 100ms)
+          (if is_for_first { first } else { second }).kiss(wait * 100ms)
+        }
+        :long_kiss(is_for_first) => {
+          _ = waits.get_or_insert(is_for_first, 11s)
+          (if is_for_first { first } else { second }).kiss(11s)
+        }
+        :stray_kiss => Asked { ..first, origin: 7 }.kiss(11s)
+        :junk(size) => List.filled(size, u8(0))
+      }
+
+      _ = Udp.reply(socket, first.client, datagram)
+    }
+
+    arrived = Clock.monotonic()
+    _ = tasks.sleep(stopped_for * 100ms)
+    process.signal(:cont)
+    longest = waits.values().max() else 0s
+    match next_request(socket) {
+      some(third) => expect longest <= 10s and third.at >= arrived + longest
+      none => expect longest > 10s
+    }
+  })
+}
+
 test "a kiss that asks for too long a wait ends the polling" {
   (result, visits) = query("", [instant, :kiss(11s)])
   expect visits.size == 2
