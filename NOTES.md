@@ -30,6 +30,7 @@
     change, nobody is released.
 15. SIGHUP never ends a running server, or changes any allowance, wait or drop.
 16. No option that I give, and no line of a limits file that's taken, is silently left out.
+17. Short of a flood, `query` sends nothing during the wait of a kiss that has reached it.
 
 ## Other rules
 - A client is one IP address, whatever the port. Machines behind one NAT share an allowance, and a
@@ -76,4 +77,5 @@
   set, and counts any time that the machine spent asleep.
 - `query` counts a kissed or unanswered request as one of its `--requests`, and doesn't repeat it.
 - `query` obeys a kiss even if it comes after its request has timed out, but not a repeat of one.
+- A kiss's wait counts from when `query` reads it, so a stall can lengthen it.
 - After a kiss, `query` waits a thousandth longer than it was told, in case its clock runs fast.

@@ -103,7 +103,7 @@ fn collect_samples(socket: net.Socket, options: Options) -> List<Sample> {
   claim before Kisses.note(kisses, _, _) { remembers_every_request(kisses) }
 
   // Every datagram that arrives is looked at for a kiss.
-  claim never uses Udp except [Udp.write, receive]
+  claim never uses Udp except [Udp.write, receive, check_for_kiss]
 
   // Every sample that was taken is kept, unless a clock was then found to be set, and no other.
   claim if succeeds {
@@ -167,6 +167,11 @@ spec fn forgets_nothing(earlier: Kisses, later: Kisses) -> Bool {
     }
 }
 
+// Once a request is due, what has already arrived is read first. That's only given up for a flood,
+// which takes both this many datagrams and this long, since the time alone may pass in a stall.
+const flood_size = 1000
+const flood_time = 250ms
+
 // Waits until the next request may be sent, or returns false if a kiss asks for too long a wait.
 // It listens instead of sleeping, since a kiss can come after its request has timed out.
 fn wait_for_turn(socket: net.Socket, edit kisses: Kisses, options: Options) -> Bool {
@@ -177,15 +182,21 @@ fn wait_for_turn(socket: net.Socket, edit kisses: Kisses, options: Options) -> B
   }
 
   interval_ends = Clock.monotonic() + options.interval
+  var reads_since_due = 0
   while kisses.longest_wait <= options.max_wait {
     invariant covers_every_wait(kisses) and forgets_nothing(old kisses, kisses)
 
     ends = max(interval_ends, kisses.wait_ends)
     now = Clock.monotonic()
-    if now >= ends { return true }
-
-    // The request has been reported already, so another miss is no news.
-    _ = tasks.limit_waits(ends - now, () => receive(socket, edit kisses)) catch Miss(_) {}
+    if now < ends {
+      // The request has been reported already, so another miss is no news.
+      _ = tasks.limit_waits(ends - now, () => receive(socket, edit kisses)) catch Miss(_) {}
+      reads_since_due = 0
+    } else {
+      if reads_since_due >= flood_size and now - ends >= flood_time { return true }
+      if check_for_kiss(socket, edit kisses) is :nothing_waiting { return true }
+      reads_since_due += 1
+    }
   }
 
   false
@@ -294,14 +305,40 @@ fn receive(socket: net.Socket, edit kisses: Kisses) -> List<u8> {
   var datagram = List<u8>()
   match Udp.receive(socket, edit datagram, wire.packet_size) {
     :ok(_, _) => {
-      if kisses.note(datagram, Clock.monotonic()) is some(Kiss { request_number, wait }) {
-        Log.line("request {request_number}: the server asks for a wait of {wait}")
-      }
-
+      note_kiss(edit kisses, datagram)
       datagram
     }
     :refused => fail Miss.unreachable
     :timed_out | :canceled => fail Miss.no_reply
     :closed | :malformed => fail Error.socket_failed
+  }
+}
+
+// `Udp.receive_now` may say `:empty` after dropping many datagrams for their size, so it's given
+// room for any.
+const max_datagram_size = 65_535
+
+type Backlog = nothing_waiting | may_be_more
+
+// Reads one datagram, if any has already arrived.
+fn check_for_kiss(socket: net.Socket, edit kisses: Kisses) -> Backlog {
+  claim after Udp.receive_now(_, datagram, _) returned :ok(_, _) {
+    last Clock.monotonic returned now and Kisses.note(_, datagram, now) called
+  }
+
+  var datagram = List<u8>()
+  match Udp.receive_now(socket, edit datagram, max_datagram_size) {
+    :ok(_, _) => note_kiss(edit kisses, datagram)
+    :refused => {}  // This is about an earlier request, and a kiss may be behind it.
+    :empty => return :nothing_waiting
+    :closed => fail Error.socket_failed
+  }
+
+  :may_be_more
+}
+
+fn note_kiss(edit kisses: Kisses, datagram: [u8]) {
+  if kisses.note(datagram, Clock.monotonic()) is some(Kiss { request_number, wait }) {
+    Log.line("request {request_number}: the server asks for a wait of {wait}")
   }
 }
