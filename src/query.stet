@@ -99,6 +99,15 @@ fn collect_samples(socket: net.Socket, options: Options) -> List<Sample> {
     }
   }
 
+  // Short of a flood, no kiss is left unread when a request falls due.
+  claim before Udp.write(_, _) {
+    if Udp.write called { last wait_for_turn(_, _, _) returned true }
+  }
+
+  claim before Udp.write(_, _) {
+    after Udp.write(_, _) returned _ { wait_for_turn returned true }
+  }
+
   // No request is forgotten, so its kiss is noted however late that comes.
   claim before Kisses.note(kisses, _, _) { remembers_every_request(kisses) }
 
@@ -181,10 +190,17 @@ fn wait_for_turn(socket: net.Socket, edit kisses: Kisses, options: Options) -> B
     last Clock.monotonic returned now and now >= kisses.wait_ends
   }
 
+  // Short of a flood, the socket was found empty after that reading of the clock.
+  claim if succeeds and result and Udp.receive_now.calls.size < 1000 {
+    last Udp.receive_now returned :empty
+      and after Clock.monotonic() returned _ { Udp.receive_now returned :empty }
+  }
+
   interval_ends = Clock.monotonic() + options.interval
   var reads_since_due = 0
   while kisses.longest_wait <= options.max_wait {
     invariant covers_every_wait(kisses) and forgets_nothing(old kisses, kisses)
+    invariant reads_since_due <= Udp.receive_now.calls.size
 
     ends = max(interval_ends, kisses.wait_ends)
     now = Clock.monotonic()
@@ -322,6 +338,8 @@ type Backlog = nothing_waiting | may_be_more
 
 // Reads one datagram, if any has already arrived.
 fn check_for_kiss(socket: net.Socket, edit kisses: Kisses) -> Backlog {
+  // No datagram is too large to be read, and each is looked at just as it arrived.
+  claim before Udp.receive_now(_, into, max_bytes) { into.is_empty() and max_bytes >= 65_535 }
   claim after Udp.receive_now(_, datagram, _) returned :ok(_, _) {
     last Clock.monotonic returned now and Kisses.note(_, datagram, now) called
   }
