@@ -1,12 +1,7 @@
 # Notes
 
 ## Open questions
-1. What should a released client be sent if it has no room under its present limit? The ticket says
-   that the releasing poll is sent the time, but here that would break rules 3 and 12. It happens
-   when only `drop-after` is raised while the window is still full, as with a poll at 20 in the
-   ticket's case 2, or when more answers still count than the new `polls` leaves room for. For now
-   the rules win: the client is released, but that poll gets a kiss that names the wait until
-   there's room (40 s in that case).
+None.
 
 ## Rules that must always hold
 1. My offset and delay are right to the nanosecond, for any timestamps in the protocol's range.
@@ -44,7 +39,9 @@
   one that it was kissed under, even if the other is lower. A refusal is never a raise.
 - A poll during a wait or a drop releases its client, if the limit is raised at that moment. The
   wait or the drop ends there, its ignored kisses are forgiven, and it goes by its present limit,
-  starting with that poll. If that leaves no room, its new kiss can end later than the old one did.
+  starting with that poll.
+- A released client with no room gets a kiss that names the wait until there's room, as rules 3 and
+  12 require. That kiss can end later than the old one did.
 - A release from a drop is logged, even if that poll gets a kiss, up to 20 times a minute.
 - A refused request doesn't count, takes no place in the table, and does nothing to keep one.
 - A good limits file is taken whole within 2 seconds of a change. A bad or missing one is logged
