@@ -274,6 +274,12 @@ test "explain names the line that an address goes by" {
   })
 }
 
+test "explain takes an IPv4-mapped address as the IPv4 client that it stands for" {
+  scenarios.run(main, autostart: false, () => {
+    expect explain_with("10.0.0.0/8\n", "::ffff:10.0.0.1").stdout == "line 1\n"
+  })
+}
+
 // Tries both of the commands that read a limits file.
 fn run_with_limits(name: Str) -> scenarios.CommandResult {
   command = each("explain --address ::1", "serve --listen 127.0.0.1:8090")
@@ -295,6 +301,20 @@ test "a bad line in the limits file is named" {
     result = run_with_limits("limits.txt")
     expect result.exit_code == 2 and result.stdout == ""
     expect result.stderr.contains(`"limits.txt", line 2: `)
+  })
+}
+
+test "a line with two things wrong gets one message" {
+  scenarios.run(main, autostart: false, () => {
+    (contents, ending) = each(
+      ("10.0.0.1/8 polls=0\n", `1: "10.0.0.1/8" has bits set after its prefix, unlike 10.0.0.0/8`),
+      ("10.0.0.1 polls=0 polls=1\n", `1: "polls" is given twice`),
+      ("10.0.0.1 polls=0 refuse\n", "1: refuse has to be alone"),
+      ("10.0.0.1\n10.0.0.1/32 polls=0\n", "2: --polls must be 1 to 4096"),
+    )
+    result = explain_with(contents)
+    expect result.exit_code == 2
+    expect result.stderr.lines() is [message] and message.ends_with("line {ending}")
   })
 }
 
@@ -332,6 +352,14 @@ test "a byte order mark is skipped at the start of a file that has more in it" {
   })
 }
 
+test "a later byte order mark is allowed only in a comment" {
+  scenarios.run(main, autostart: false, () => {
+    expect explain_with("# a{mark}\n10.0.0.1\n").stdout == "line 2\n"
+    result = explain_with("# a\n{mark}10.0.0.1\n")
+    expect result.exit_code == 2 and result.stderr.contains("line 2: ")
+  })
+}
+
 test "a limits file that's empty, missing or a folder is refused" {
   scenarios.run(main, autostart: false, files: [("empty", ""), ("folder/file", "::1")], () => {
     (name, problem) = each(
@@ -347,9 +375,10 @@ test "a limits file that's empty, missing or a folder is refused" {
 
 test "a limits file can have 1 MiB, and no more" {
   scenarios.run(main, autostart: false, () => {
-    largest = "10.0.0.1 #".pad_end(1_048_576)
+    (start, extra) = each(("10.0.0.1 #", "\n"), ("{mark}10.0.0.1 refuse #", " "))
+    largest = start + " ".repeat(1_048_576 - start.size)
     expect explain_with(largest).stdout == "line 1\n"
-    result = explain_with(largest + "\n")
+    result = explain_with(largest + extra)
     expect result.exit_code == 2 and result.stderr.contains(`"limits.txt": the file is over 1 MiB`)
   })
 }
@@ -519,6 +548,29 @@ test "a release is logged even if the client has to wait for room" {
   })
 }
 
+test "a tightened line releases a client if it leaves drop-after to a higher option" {
+  with_limits("0.0.0.0/0 polls=2 window=60s drop-after=1", () => {
+    start = Clock.monotonic()
+    for _ in 0..2 {
+      expect ask_from("client") is some(:time(..))
+      wait(1s)
+    }
+
+    expect ask_from("client") == :kiss(7, 58_000_000_000)
+    wait(1s)
+    expect ask_from("client") == :kiss(7, 300_000_000_000)
+    change_limits("0.0.0.0/0 polls=1 window=1h")
+    since = checkpoint()
+    wait(start + 10s - Clock.monotonic())
+    expect ask_from("client") == :kiss(7, 51_000_000_000)
+    expect since.log_lines() is [line] and line.contains("is no longer dropped")
+    wait(51s)
+    expect ask_from("client") is some(:time(..))
+    wait(1s)
+    expect ask_from("client") == :kiss(7, 3_599_000_000_000)
+  })
+}
+
 test "a raise in a bad file, or one that's taken back, releases nobody" {
   with_dropped_client(() => {
     since = checkpoint()
@@ -620,5 +672,70 @@ test "SIGHUP neither reloads the limits nor keeps a change from being taken" {
     expect ask_from("other") is none
     wait(3s)
     expect process.stderr().count("limits reloaded") == 1
+  })
+}
+
+test "a second server can't take the address, and names a bad limits file before it tries" {
+  scenarios.run(main, autostart: false, files: [("bad.txt", "bad\n")], () => {
+    _ = start_server("")
+    (options, exit_code, problem) =
+      each(("", 1, "the address is already in use"), ("--limits bad.txt", 2, "line 1"))
+
+    result = scenarios.run_command("serve --listen :8090 {options}")
+    expect result.exit_code == exit_code and result.stdout == ""
+    expect result.stderr.lines() is [message] and message.contains(problem)
+    expect ask("a") is some(:time(..))
+  })
+}
+
+test "requests that pile up while the server is stopped count as a burst" {
+  scenarios.run(main, autostart: false, () => {
+    process = start_server("--polls 1 --window 500ms")
+    process.signal(:stop)
+    :ok(socket) = Udp.connect("127.0.0.1", 8090) else panic("no socket")
+    for origin in 0..7 {
+      _ = Udp.write(socket, wire.encode(:request(origin)))
+      wait(600ms)
+    }
+
+    process.signal(:cont)
+    var replies = List<Packet?>()
+    for _ in 0..7 {
+      var reply = List<u8>()
+      _ = tasks.limit_waits(100ms, () => Udp.receive(socket, edit reply, 100))
+      replies.push(wire.decode(reply))
+    }
+
+    expect replies[0] is some(:time(0, _, _))
+    for i in 1..5 { expect replies[i] == :kiss(i, 500_000_000) }
+    expect replies[5..] == [:kiss(5, 300_000_000_000), none]
+    expect process.stderr() == "\"127.0.0.1\" keeps ignoring kisses, and is dropped for 300s\n"
+  })
+}
+
+test "a restart ends a drop" {
+  scenarios.run(main, autostart: false, () => {
+    process = start_server("--polls 1 --drop-after 1")
+    expect ask_from("client") is some(:time(..))
+    expect ask_from("client") == :kiss(7, 64_000_000_000)
+    expect ask_from("client") == :kiss(7, 300_000_000_000)
+    expect ask_from("client") is none
+    process.signal(:term)
+    expect process.wait_for_exit(1s) == 0
+    _ = start_server("--polls 1 --drop-after 1")
+    expect ask_from("client") is some(:time(..))
+  })
+}
+
+test "a server on an IPv6 address names its port, and kisses a query" {
+  scenarios.run(main, autostart: false, () => {
+    process = scenarios.start_command("serve --listen [::1]:0 --polls 2")
+    expect becomes_true(1s, () => process.stdout().contains("listening on"))
+    ready = process.stdout()
+    port = ready.trim().strip_prefix("listening on [::1]:") else panic("no ready line")
+    result = scenarios.run_command("query --server [::1]:{port}")
+    expect result.exit_code == 0 and result.stdout.lines().last() == "samples 2"
+    expect result.stderr.lines() is [line]
+      and line.starts_with("request 3: the server asks for a wait of")
   })
 }
