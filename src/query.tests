@@ -1,225 +1,122 @@
 // These tests run the command against a scripted server, on a simulated network and clock.
 import server/scenarios { CommandResult, run_command }
 import ./main
-import ./wire { Packet }
+import ./scripted_server {
+  Request, SteadyClocks, exit_time, expect_request, instant, ms, next_request, play, query_against,
+  report, run_query, server_offset,
+}
 
 with scenarios
 
-// How the server treats one request. Its clock is 5 s ahead.
-type Turn =
-  | answer(there: Duration, back: Duration)
-  | kiss(wait: Duration)
-  | kiss_in_nanoseconds(wait: wire.Nanoseconds)
-  | kiss_after(delay: Duration, wait: Duration)
-  | kiss_twice(gap: Duration, wait: Duration)
-  | ignore
-  | claim_to_hold(time: Duration)
-  | send_strays_first
-
-fn server_time() -> Timestamp { (Clock.now() + 5s).micros() * 1000 }
-
-// When a request came, and how many nanoseconds it and its reply really took. Those aren't quite
-// what was asked for, since the simulated wall clock wobbles.
-data Visit { at: MonotonicTime, there: Int = 0, back: Int = 0 }
-
-fn pause(time: Duration) -> Int {
-  start = Clock.now()
-  _ = tasks.sleep(time)
-  (Clock.now() - start).micros() * 1000
-}
-
-fn play(turn: Turn, socket: net.Socket, client: net.Peer, origin: Timestamp) -> Visit {
-  var replies = List<Packet>(), visit = Visit { at: Clock.monotonic() }
-  match turn {
-    :answer(there, back) => {
-      visit.there = pause(there)
-      replies.push(:time(origin, server_time(), server_time()))
-      visit.back = pause(back)
-    }
-    :kiss(wait) => replies.push(:kiss(origin, wait.micros() * 1000))
-    :kiss_in_nanoseconds(wait) => replies.push(:kiss(origin, wait))
-    :kiss_after(delay, wait) => {
-      _ = pause(delay)
-      return play(:kiss(wait), socket, client, origin)
-    }
-    :kiss_twice(gap, wait) => {
-      visit = play(:kiss(wait), socket, client, origin)
-      _ = play(:kiss_after(gap, wait), socket, client, origin)
-    }
-    :ignore => {}
-    :claim_to_hold(time) => replies.push(:time(origin, origin, origin + time.micros() * 1000))
-    :send_strays_first => {
-      _ = Udp.reply(socket, client, "noise")
-      replies = [:time(origin - 1, 0, 0), :kiss(origin + 1, 1), :request(origin)]
-      replies.push(:time(origin, server_time(), server_time()))
-    }
-  }
-
-  for reply in replies { _ = Udp.reply(socket, client, wire.encode(reply)) }
-  visit
-}
-
-fn serve(socket: net.Socket, turns: [Turn]) -> List<Visit> {
-  var visits = List<Visit>()
-  loop {
-    var datagram = List<u8>()
-    :ok(_, client) = Udp.receive(socket, edit datagram, 100) else return visits
-    some(:request(origin)) = wire.decode(datagram) else panic("that isn't a request")
-    visits.push(play(turns[visits.size], socket, client, origin))
-  }
-}
-
-fn query(options: Str, turns: [Turn]) -> (CommandResult, List<Visit>) {
-  query_server(options, socket => serve(socket, turns))
-}
-
-fn query_server(
-  options: Str,
-  server: concurrent fn(net.Socket) -> List<Visit>,
-) -> (CommandResult, List<Visit>) {
-  var outcome = (CommandResult {}, List<Visit>())
-  scenarios.run(main.main, autostart: false, () => {
-    socket = net.listen_udp("127.0.0.1", 9000)
-    outcome = tasks.all(
-      () => run_command("query --server 127.0.0.1:9000 {options}"),
-      () => tasks.limit_waits(1m, () => server(socket)),
-    )
+test "the sample with the shortest delay is reported" {
+  (result, (there, back)) = run_query("", (socket, _) => {
+    _ = expect_request(socket).answer(socket, 300ms, 0s)
+    shortest = expect_request(socket).answer(socket, 30ms, 10ms)
+    _ = play(socket, [:ignore, :answer(0s, 90ms)])
+    shortest
   })
 
-  outcome
-}
-
-const instant = Turn.answer(0s, 0s)
-
-fn exact_report(samples: Int) -> Text {
-  "offset_ns 5000000000\ndelay_ns 0\nmax_error_ns 0\nsamples {samples}\n"
-}
-
-test "the sample with the shortest delay is reported" {
-  (result, visits) =
-    query("", [:answer(300ms, 0s), :answer(30ms, 10ms), :ignore, :answer(0s, 90ms)])
-  Visit { there, back, .. } = visits[1]
   expect result.exit_code == 0
-  expect result.stdout.lines() == [
-    "offset_ns {5_000_000_000 + (there - back) / 2}",
-    "delay_ns {there + back}",
-    "max_error_ns {(there + back) / 2}",
-    "samples 3",
-  ]
+  expect result.stdout == report(server_offset + (there - back) / 2, there + back, samples: 3)
   expect result.stderr == "request 3: the server didn't reply\n"
 }
 
 test "a sample whose delay would be negative is left out" {
-  (result, _) = query("--requests 2", [:claim_to_hold(1s), instant])
-  expect result.stdout == exact_report(1)
+  (result, _) = query_against("--requests 2", [:claim_to_hold(1s), instant])
+  expect result.stdout == report(server_offset, 0, samples: 1)
   expect result.stderr == "request 1: the timestamps contradict each other\n"
 }
 
 test "a datagram that doesn't echo the request is skipped" {
-  (result, _) = query("--requests 1", [:send_strays_first])
-  expect result == CommandResult { stdout: exact_report(1) }
+  (result, _) = query_against("--requests 1", [:send_strays_first])
+  expect result == CommandResult { stdout: report(server_offset, 0, samples: 1) }
 }
 
 test "a late reply isn't taken for the next request's" {
-  (result, _) = query("--requests 2 --interval 0s", [:answer(0s, 1.5s), :ignore])
+  (result, _) = query_against("--requests 2 --interval 0s", [:answer(0s, 1.5s), :ignore])
   expect result.exit_code == 1 and result.stdout == ""
 }
 
 test "each request waits for --timeout, and then for --interval" {
   (options, gap) = each(("", 1250ms), ("--timeout 3s", 3250ms), ("--interval 2s", 3s))
-  (_, visits) = query(options, [:ignore, :ignore, :ignore, :ignore])
-  expect visits.map(visit => visit.at - visits[0].at) == [0s, gap, gap * 2, gap * 3]
+  (_, requests) = query_against(options, [:ignore, :ignore, :ignore, :ignore])
+  expect requests.map(request => request.at - requests[0].at) == [0s, gap, gap * 2, gap * 3]
 }
 
 test "a kiss is obeyed" {
-  (result, visits) = query("", [instant, :kiss(10s), :kiss(1ms), instant])
-  expect visits.map(visit => visit.at - visits[0].at) == [0s, 250ms, 10_260ms, 10_510ms]
-  expect result.stdout == exact_report(2)
+  (result, requests) = query_against("", [instant, :kiss(10s), :kiss(1ms), instant])
+  expect requests.map(request => request.at - requests[0].at) == [0s, 250ms, 10_260ms, 10_510ms]
+  expect result.stdout == report(server_offset, 0, samples: 2)
 }
 
 // A kiss that the network holds up for `delay`.
 data SlowKiss { delay: Duration, wait: Duration }
 
 // Answers each request with the next kiss, while earlier ones may still be on their way.
-fn kiss_slowly(socket: net.Socket, kisses: [SlowKiss]) -> List<Visit> {
+fn kiss_slowly(socket: net.Socket, kisses: [SlowKiss]) -> List<Request> {
   kiss = kisses.first() else return []
-  var datagram = List<u8>()
-  :ok(_, client) = Udp.receive(socket, edit datagram, 100) else return []
-  some(:request(origin)) = wire.decode(datagram) else panic("that isn't a request")
-  (visit, later) = tasks.all(
-    () => {
-      at = Clock.monotonic()
-      _ = tasks.sleep(kiss.delay)
-      _ = Udp.reply(socket, client, wire.encode(:kiss(origin, kiss.wait.micros() * 1000)))
-      Visit { at }
-    },
+  request = next_request(socket) else return []
+  (_, later) = tasks.all(
+    () => request.send(socket, request.kiss(kiss.wait), after: kiss.delay),
     () => kiss_slowly(socket, kisses[1..]),
   )
 
-  [visit] + later
+  [request] + later
 }
 
 test "a kiss that comes after its request has timed out is still obeyed" {
   kisses = [SlowKiss { delay: 1100ms, wait: 5s }, SlowKiss { delay: 0s, wait: 1s }]
-  (result, visits) = query_server("--requests 2", socket => kiss_slowly(socket, kisses))
-  expect visits[1].at - visits[0].at == 6105ms
+  (result, requests) = run_query("--requests 2", (socket, _) => kiss_slowly(socket, kisses))
+  expect requests[1].at - requests[0].at == 6105ms
   expect result.stderr.lines()[..2]
     == ["request 1: the server didn't reply", "request 1: the server asks for a wait of 5s"]
 }
 
 test "a late kiss that asks for too long a wait ends the polling at once" {
   kisses = [SlowKiss { delay: 1100ms, wait: 11s }, SlowKiss { delay: 0s, wait: 1s }]
-  (result, visits) = query_server("--interval 1h", socket => kiss_slowly(socket, kisses))
-  expect visits.size == 1 and result.exit_code == 1
+  (result, requests) = run_query("--interval 1h", (socket, _) => kiss_slowly(socket, kisses))
+  expect requests.size == 1 and result.exit_code == 1
 }
 
-// Lets request 1 time out, and kisses it and then request 2 as soon as that one comes.
-fn kiss_both(socket: net.Socket, first_wait: Duration, second_wait: Duration) -> List<Visit> {
-  var visits = List<Visit>(), kisses = List<Packet>()
-  loop {
-    var datagram = List<u8>()
-    :ok(_, client) = Udp.receive(socket, edit datagram, 100) else return visits
-    some(:request(origin)) = wire.decode(datagram) else panic("that isn't a request")
-    visits.push(Visit { at: Clock.monotonic() })
-    kisses.push(
-      :kiss(origin, (if visits.size == 1 { first_wait } else { second_wait }).micros() * 1000)
-    )
-    if visits.size == 2 {
-      for kiss in kisses { _ = Udp.reply(socket, client, wire.encode(kiss)) }
-    }
-  }
+// Lets request 1 time out, and kisses it and then request 2 as soon as that one comes. Returns when
+// that was.
+fn kiss_both(socket: net.Socket, first_wait: Duration, second_wait: Duration) -> MonotonicTime {
+  first = expect_request(socket)
+  second = expect_request(socket)
+  first.send(socket, first.kiss(first_wait))
+  second.send(socket, second.kiss(second_wait))
+  second.at
 }
 
 test "a kiss over --max-wait ends the polling at once, whatever other kiss comes" {
   (first_wait, second_wait) = each((11s, 1s), (1s, 11s))
-  scenarios.run(main.main, autostart: false, () => {
-    socket = net.listen_udp("127.0.0.1", 9000)
-    ((result, ended), visits) = tasks.all(
-      () => (run_command("query --server 127.0.0.1:9000 --requests 3"), Clock.monotonic()),
-      () => tasks.limit_waits(1m, () => kiss_both(socket, first_wait, second_wait)),
-    )
-
-    expect visits.size == 2 and result.exit_code == 1
-    expect ended == visits[1].at
+  (result, _) = run_query("--requests 3", (socket, command) => {
+    kissed_at = kiss_both(socket, first_wait, second_wait)
+    expect exit_time(command) == kissed_at
+    expect next_request(socket) is none
   })
+
+  expect result.exit_code == 1
 }
 
 test "waits that overlap don't add up" {
   (first_wait, second_wait) = each((5s, 3s), (3s, 5s))
-  (_, visits) = query_server("--requests 3", socket => kiss_both(socket, first_wait, second_wait))
-  expect visits[2].at - visits[1].at == 5005ms
+  _ = run_query("--requests 3", (socket, _) => {
+    kissed_at = kiss_both(socket, first_wait, second_wait)
+    expect expect_request(socket).at - kissed_at == 5005ms
+  })
 }
 
 test "a late kiss doesn't cost the request that's under way its sample" {
-  (result, _) = query("--requests 2", [:kiss_after(1500ms, wait: 1ms), instant])
+  (result, _) = query_against("--requests 2", [:kiss_after(1500ms, wait: 1ms), instant])
   expect result.stdout.lines().last() == "samples 1"
   expect result.stderr
     == "request 1: the server didn't reply\nrequest 1: the server asks for a wait of 1ms\n"
 }
 
 test "repeating a kiss doesn't lengthen its wait" {
-  (result, visits) = query("--requests 2", [:kiss_twice(gap: 1s, wait: 2s), instant])
-  expect visits[1].at - visits[0].at == 2002ms
+  (result, requests) = query_against("--requests 2", [:kiss_twice(gap: 1s, wait: 2s), instant])
+  expect requests[1].at - requests[0].at == 2002ms
   expect result.stderr == "request 1: the server asks for a wait of 2s\n"
 }
 
@@ -231,68 +128,39 @@ test "no request is sent during the wait of a kiss that has arrived, whenever th
   drawn: [(Tenths, Tenths); 4],
 ) {
   kisses = drawn.map(((delay, wait)) => SlowKiss { delay: delay * 100ms, wait: wait * 100ms })
-  (_, visits) = query_server("--interval {interval * 100}ms", socket => kiss_slowly(socket, kisses))
-  expect visits.size == 4
+  (_, requests) =
+    run_query("--interval {interval * 100}ms", (socket, _) => kiss_slowly(socket, kisses))
+  expect requests.size == 4
   for i, kiss in kisses {
-    arrived = visits[i].at + kiss.delay
-    for visit in visits[i + 1..] { expect not (arrived < visit.at < arrived + kiss.wait) }
+    arrived = requests[i].at + kiss.delay
+    for request in requests[i + 1..] { expect not (arrived < request.at < arrived + kiss.wait) }
   }
 }
 
-// A request that the server has received, and can answer later.
-data Asked { client: net.Peer, origin: Timestamp, at: MonotonicTime }
-
-// Returns none if no request comes within a minute.
-fn next_request(socket: net.Socket) -> Asked? {
-  var datagram = List<u8>()
-  outcome = tasks.limit_waits(1m, () => Udp.receive(socket, edit datagram, 100))
-  :ok(_, client) = outcome else return none
-  some(:request(origin)) = wire.decode(datagram) else panic("that isn't a request")
-  Asked { client, origin, at: Clock.monotonic() }
-}
-
-fn Asked.time(self) -> List<u8> { wire.encode(:time(@origin, server_time(), server_time())) }
-
-fn Asked.kiss(self, wait: Duration) -> List<u8> {
-  wire.encode(:kiss(@origin, wait.micros() * 1000))
-}
-
-// Starts the command, and runs `script` as the server once request 1 has come.
-fn after_first_request(options: Str, script: fn(net.Socket, scenarios.HostProcess, Asked)) {
-  scenarios.run(main.main, autostart: false, () => {
-    socket = net.listen_udp("127.0.0.1", 9000)
-    (process, first) = tasks.all(
-      () => scenarios.start_command("query --server 127.0.0.1:9000 {options}"),
-      () => next_request(socket),
-    )
-
-    script(socket, process, first else panic("no request came"))
-  })
-}
-
 test "a late kiss that arrives just behind a time reply is obeyed" {
-  after_first_request("--interval 0s --timeout 200ms", (socket, process, first) => {
-    wait = each(60s, 2s)
-    second = next_request(socket) else panic("no request came")
-    for datagram in [second.time(), first.kiss(wait)] {
-      _ = Udp.reply(socket, first.client, datagram)
-    }
-
+  wait = each(60s, 2s)
+  (result, _) = run_query("--interval 0s --timeout 200ms", (socket, _) => {
+    first = expect_request(socket)
+    second = expect_request(socket)
+    second.send(socket, second.time())
+    first.send(socket, first.kiss(wait))
     third = next_request(socket)
-    expect third.map(asked => asked.at - second.at) == if wait == 2s { 2002ms } else { none }
-    expect process.wait_for_exit(1m) == 0 and process.stdout() == exact_report(1)
+    expect third.map(request => request.at - second.at) == if wait == 2s { 2002ms } else { none }
   })
+
+  expect result.exit_code == 0 and result.stdout == report(server_offset, 0, samples: 1)
 }
 
 test "a kiss that arrives behind time replies while the command is held up is obeyed" {
-  after_first_request("--requests 2", (socket, process, first) => {
+  _ = run_query("--requests 2", (socket, command) => {
+    first = expect_request(socket)
     _ = tasks.sleep(1100ms)
-    process.signal(:stop)
-    for _ in 0..each(1, 100) { _ = Udp.reply(socket, first.client, first.time()) }
-    _ = Udp.reply(socket, first.client, first.kiss(60s))
+    command.signal(:stop)
+    for _ in 0..each(1, 100) { first.send(socket, first.time()) }
+    first.send(socket, first.kiss(60s))
     _ = tasks.sleep(500ms)
-    process.signal(:cont)
-    expect next_request(socket) is none and process.exit_code() == 1
+    command.signal(:cont)
+    expect next_request(socket) is none and command.exit_code() == 1
   })
 }
 
@@ -311,12 +179,13 @@ test "every kiss that has arrived when a request is due is obeyed, whatever came
   arrivals: List<Arrival>,
 ) {
   options = "--requests 3 --timeout 1s --interval {interval * 100}ms"
-  after_first_request(options, (socket, process, first) => {
-    second = next_request(socket) else panic("no request came")
+  _ = run_query(options, (socket, command) => {
+    first = expect_request(socket)
+    second = expect_request(socket)
 
     // It's stopped while it awaits the reply, or in the pause after that.
     _ = tasks.sleep(min(stopped_after, 9 + interval) * 100ms)
-    process.signal(:stop)
+    command.signal(:stop)
     var waits = Map<Bool, Duration>()  // what the first kiss for each request asks
     for arrival in arrivals {
       datagram = match arrival {
@@ -329,16 +198,16 @@ test "every kiss that has arrived when a request is due is obeyed, whatever came
           _ = waits.get_or_insert(is_for_first, 11s)
           (if is_for_first { first } else { second }).kiss(11s)
         }
-        :stray_kiss => Asked { ..first, origin: 7 }.kiss(11s)
+        :stray_kiss => Request { ..first, origin: 7 }.kiss(11s)
         :junk(size) => List.filled(size, u8(0))
       }
 
-      _ = Udp.reply(socket, first.client, datagram)
+      first.send(socket, datagram)
     }
 
     arrived = Clock.monotonic()
     _ = tasks.sleep(stopped_for * 100ms)
-    process.signal(:cont)
+    command.signal(:cont)
     longest = waits.values().max() else 0s
     match next_request(socket) {
       some(third) => expect longest <= 10s and third.at >= arrived + longest
@@ -348,27 +217,27 @@ test "every kiss that has arrived when a request is due is obeyed, whatever came
 }
 
 test "a kiss that asks for too long a wait ends the polling" {
-  (result, visits) = query("", [instant, :kiss(11s)])
-  expect visits.size == 2
-  expect result.exit_code == 0 and result.stdout == exact_report(1)
+  (result, requests) = query_against("", [instant, :kiss(11s)])
+  expect requests.size == 2
+  expect result.exit_code == 0 and result.stdout == report(server_offset, 0, samples: 1)
   expect result.stderr == "request 2: the server asks for a wait of 11s\n"
 }
 
 test "a kiss's nanoseconds are rounded up" {
   (nanoseconds, shown) = each((1, "0.001ms"), (1000, "0.001ms"), (1001, "0.002ms"))
-  (result, _) = query("--requests 1", [:kiss_in_nanoseconds(nanoseconds)])
+  (result, _) = query_against("--requests 1", [:kiss_in_nanoseconds(nanoseconds)])
   expect result.stderr.lines()[0] == "request 1: the server asks for a wait of {shown}"
 }
 
 test "a kiss that's over --max-wait by any amount ends the polling" {
   (option, limit) = each(("", 10_000_000_000), ("--max-wait 2s", 2_000_000_000))
   wait = each(limit, limit + 1, Int.max_value())
-  (result, visits) = query("--requests 2 {option}", [:kiss_in_nanoseconds(wait), instant])
-  expect (visits.size, result.exit_code) == if wait == limit { (2, 0) } else { (1, 1) }
+  (result, requests) = query_against("--requests 2 {option}", [:kiss_in_nanoseconds(wait), instant])
+  expect (requests.size, result.exit_code) == if wait == limit { (2, 0) } else { (1, 1) }
 }
 
 test "with no sample, the command fails and prints no estimate" {
-  (result, _) = query("--requests 1", [each(:ignore, :kiss(5s), :claim_to_hold(-1us))])
+  (result, _) = query_against("--requests 1", [each(:ignore, :kiss(5s), :claim_to_hold(-1us))])
   expect result.exit_code == 1 and result.stdout == ""
   expect result.stderr.contains("no request gave a usable sample")
 }
@@ -386,15 +255,12 @@ test "a port that nothing listens on is reported for each request" {
 }
 
 test "there's no pause after the last request, even if it's kissed" {
-  scenarios.run(main.main, autostart: false, () => {
-    socket = net.listen_udp("127.0.0.1", 9000)
+  _ = run_query("--requests 2 --interval 5s", (socket, command) => {
     start = Clock.monotonic()
-    _ = tasks.cancel_when(
-      () => run_command("query --server 127.0.0.1:9000 --requests 2 --interval 5s"),
-      () => { _ = serve(socket, [instant, :kiss(10s)]) },
-    )
-
-    expect Clock.monotonic() - start == 5s
+    expect_request(socket).play(socket, instant)
+    expect_request(socket).play(socket, :kiss(10s))
+    expect exit_time(command) - start == 5s
+    expect next_request(socket) is none
   })
 }
 
@@ -469,8 +335,7 @@ test "a network error doesn't hide a kiss that's waiting, and a broken socket en
     var kisses = Kisses.new()
     kisses.add_request(7, 1)
     _ = Udp.write(socket, wire.encode(:request(7)))
-    asked = next_request(server) else panic("no request came")
-    _ = Udp.reply(server, asked.client, asked.kiss(60s))
+    expect_request(server).play(server, :kiss(60s))
     Udp.receive_now.answer_next(:refused)
     expect not wait_for_turn(socket, edit kisses, with_no_interval())
 
@@ -493,23 +358,6 @@ test "a request that can't be sent is a miss, unless the socket is broken" {
   expect take_sample(socket, edit kisses, 1) fails Error.socket_failed
 }
 
-// This machine's clocks, read to the millisecond. That takes the wobble out of the simulated wall
-// clock, so that a test can choose a sample exactly.
-data SteadyClocks {
-  asleep_for: Int = 0,  // in the first pause, which Clock.monotonic doesn't count
-}
-
-SteadyClocks is Process {
-  fn read_clock(self, which: unix.SystemClock) -> Int {
-    has_slept = Process.read_clock(:since_boot) > 100 * ms
-    Process.read_clock(which) / ms * ms + if has_slept { @asleep_for } else { 0 }
-  }
-
-  forward pid, user, group, identity, groups, is_alive, resource_limit, priority, host_name
-  forward program_name, program_path, system, uname, cpu_count, cpus, resource_usage
-}
-
-const ms = 1_000_000
 const hour = 3_600_000 * ms
 
 // The sample that a request is to give, in nanoseconds.
@@ -519,12 +367,9 @@ fn reply(offset: Int, delay: Int) -> Reply { Reply { offset, delay } }
 
 // Answers the next request after `delay`, saying that it came and went at `server_time(origin)`.
 fn answer_after(socket: net.Socket, delay: Int, server_time: fn(Timestamp) -> Timestamp) {
-  var datagram = List<u8>()
-  :ok(_, client) = Udp.receive(socket, edit datagram, 100) else panic("no request came")
-  some(:request(origin)) = wire.decode(datagram) else panic("that isn't a request")
-  _ = tasks.sleep(delay / ms * 1ms)
-  time = server_time(origin)
-  _ = Udp.reply(socket, client, wire.encode(:time(origin, time, time)))
+  request = expect_request(socket)
+  time = server_time(request.origin)
+  request.send(socket, wire.encode(:time(request.origin, time, time)), after: delay / ms * 1ms)
 }
 
 fn give(socket: net.Socket, replies: [Reply]) {
@@ -533,21 +378,11 @@ fn give(socket: net.Socket, replies: [Reply]) {
   }
 }
 
-fn query_steadily(
-  options: Str,
-  server: concurrent fn(net.Socket),
-  clocks: SteadyClocks = SteadyClocks {},
-) -> CommandResult {
-  var result = CommandResult {}
-  scenarios.run(() => with Process = clocks { main.main() }, autostart: false, () => {
-    socket = net.listen_udp("127.0.0.1", 9000)
-    result = tasks.all(
-      () => run_command("query --server 127.0.0.1:9000 {options}"),
-      () => tasks.limit_waits(1m, () => server(socket)),
-    ).0
-  })
+const steady = SteadyClocks {}
 
-  result
+// What the command gives for exactly these samples.
+fn result_for(options: Str, replies: [Reply], clocks: SteadyClocks = steady) -> CommandResult {
+  run_query(options, clocks, (socket, _) => give(socket, replies)).0
 }
 
 fn clock_was_set(number: Int) -> Text {
@@ -555,71 +390,66 @@ fn clock_was_set(number: Int) -> Text {
 }
 
 // What the command gives if `best` is reported, and a clock is found to be set at these requests.
-fn report(best: Reply, samples: Int, set_at: [Int]) -> CommandResult {
-  Reply { offset, delay } = best
+fn reporting(best: Reply, samples: Int, set_at: [Int]) -> CommandResult {
   CommandResult {
-    stdout: "offset_ns {offset}\ndelay_ns {delay}\nmax_error_ns {delay / 2}\nsamples {samples}\n",
+    stdout: report(best.offset, best.delay, samples),
     stderr: set_at.map(clock_was_set).join(""),
   }
 }
 
 test "a sample from before the server's clock was put right isn't reported" {
   replies = [reply(hour, 2 * ms), reply(0, 8 * ms), reply(0, 4 * ms), reply(0, 6 * ms)]
-  expect query_steadily("", socket => give(socket, replies))
-    == report(reply(0, 4 * ms), samples: 3, set_at: [2])
+  expect result_for("", replies) == reporting(reply(0, 4 * ms), samples: 3, set_at: [2])
 }
 
 test "a sample from before this machine's clock was put right isn't reported" {
-  result = query_steadily("", socket => {
+  (result, _) = run_query("", steady, (socket, _) => {
     give(socket, [reply(hour, 2 * ms), reply(hour, 4 * ms), reply(hour, 6 * ms)])
     _ = tasks.sleep(100ms)
     scenarios.move_clock(1h)
     give(socket, [reply(0, 8 * ms)])
   })
 
-  expect result == report(reply(0, 8 * ms), samples: 1, set_at: [4])
+  expect result == reporting(reply(0, 8 * ms), samples: 1, set_at: [4])
 }
 
 test "a difference of exactly the limit isn't a conflict, but a nanosecond more is" {
   sign = each(1, -1)
   options = "--requests 2 --interval 990ms"
   first = reply(0, 4 * ms)
-  expect query_steadily(options, socket => give(socket, [first, reply(sign * 6 * ms, 6 * ms)]))
-    == report(first, samples: 2, set_at: [])
+  expect result_for(options, [first, reply(sign * 6 * ms, 6 * ms)])
+    == reporting(first, samples: 2, set_at: [])
 
   beyond = reply(sign * 6_000_001, 6 * ms)
-  expect query_steadily(options, socket => give(socket, [first, beyond]))
-    == report(beyond, samples: 1, set_at: [2])
+  expect result_for(options, [first, beyond]) == reporting(beyond, samples: 1, set_at: [2])
 }
 
 test "a conflict with one kept sample leaves out all of them" {
   replies = [reply(0, 2 * ms), reply(40 * ms, 200 * ms), reply(80 * ms, 4 * ms)]
-  expect query_steadily("--requests 3", socket => give(socket, replies))
-    == report(reply(80 * ms, 4 * ms), samples: 1, set_at: [3])
+  expect result_for("--requests 3", replies)
+    == reporting(reply(80 * ms, 4 * ms), samples: 1, set_at: [3])
 }
 
 test "a sample stays left out when the clock is set back again" {
   replies = [reply(0, 2 * ms), reply(-hour, 4 * ms), reply(0, 8 * ms), reply(0, 6 * ms)]
-  expect query_steadily("", socket => give(socket, replies))
-    == report(reply(0, 6 * ms), samples: 2, set_at: [2, 3])
+  expect result_for("", replies) == reporting(reply(0, 6 * ms), samples: 2, set_at: [2, 3])
 }
 
 test "offsets from the two ends of the protocol's range conflict, and don't overflow" {
-  result = query_steadily("--requests 2", socket => {
+  (result, _) = run_query("--requests 2", steady, (socket, _) => {
     answer_after(socket, 2 * ms, _ => Int.max_value())
     answer_after(socket, 4 * ms, _ => 0)
   })
 
   // The simulated date halfway through the second exchange, which is 2027-03-01 09:00:00.255.
   date = 1_803_891_600_255 * ms
-  expect result == report(reply(-date, 4 * ms), samples: 1, set_at: [2])
+  expect result == reporting(reply(-date, 4 * ms), samples: 1, set_at: [2])
 }
 
 test "time that this machine spends asleep counts toward the drift that's allowed" {
   (offset, samples) = each((3 * 1000 * ms, 2), (4 * 1000 * ms, 1))
   clocks = SteadyClocks { asleep_for: hour }
-  result =
-    query_steadily("--requests 2", socket => give(socket, [reply(0, 0), reply(offset, 0)]), clocks)
+  result = result_for("--requests 2", [reply(0, 0), reply(offset, 0)], clocks)
   expect result.stdout.lines().last() == "samples {samples}"
 }
 
@@ -651,8 +481,7 @@ fn play_rounds(socket: net.Socket, rounds: [Round]) {
   var offset = 0
   for round in rounds {
     if round.is_lost {
-      var datagram = List<u8>()
-      _ = Udp.receive(socket, edit datagram, 100)
+      _ = expect_request(socket)
     } else {
       give(socket, [reply(offset, round.delay())])
     }
@@ -695,7 +524,7 @@ fn expected_result(rounds: [Round], interval: Int) -> CommandResult {
     stderr: log + "error: no request gave a usable sample\n",
   }
 
-  CommandResult { ..report(best.0, kept.size, []), stderr: log }
+  CommandResult { stdout: report(best.0.offset, best.0.delay, kept.size), stderr: log }
 }
 
 test "the report follows the rule for conflicts, whenever either clock is set and by how much" (
@@ -703,8 +532,7 @@ test "the report follows the rule for conflicts, whenever either clock is set an
   rounds: [Round; 6],
 ) {
   interval = 10 + tenths * 100
-  expect query_steadily(
-    "--requests 6 --interval {interval}ms",
-    socket => play_rounds(socket, rounds),
-  ) == expected_result(rounds, interval * ms)
+  options = "--requests 6 --interval {interval}ms"
+  (result, _) = run_query(options, steady, (socket, _) => play_rounds(socket, rounds))
+  expect result == expected_result(rounds, interval * ms)
 }
