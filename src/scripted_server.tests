@@ -8,6 +8,10 @@ import ./wire { Timestamp }
 
 pub const ms = 1_000_000
 
+// Tenths of a second. They go up to 3 s, so that a kiss can come during its own request,
+// a pause, a wait or a later request.
+pub type Tenths = Int where 0 <= it <= 30
+
 // Starts the command, with `script` as its server. Returns what each of the two gave.
 pub fn run_query<R: Owned>(
   options: Str,
