@@ -54,3 +54,29 @@ pub fn Kisses.note(edit self, datagram: [u8], now: MonotonicTime) -> Kiss? {
   @wait_ends = max(@wait_ends, now + wait + wait / 1000)
   Kiss { request_number, wait }
 }
+
+// Whether it accounts for every kiss that the calling function has noted.
+pub spec fn covers_every_wait(kisses: Kisses) -> Bool {
+  every Kisses.note(_, _, arrived) returned noted {
+    if noted is some(kiss) {
+      kisses.wait_ends >= arrived + kiss.wait and kisses.longest_wait >= kiss.wait
+    }
+  }
+}
+
+// Whether it has every request that the calling function has sent.
+pub spec fn remembers_every_request(kisses: Kisses) -> Bool {
+  every Udp.write(_, bytes) returned outcome {
+    if outcome is :sent and wire.decode(bytes) is some(:request(origin)) {
+      kisses.requests.has(origin)
+    }
+  }
+}
+
+pub spec fn forgets_nothing(earlier: Kisses, later: Kisses) -> Bool {
+  later.wait_ends >= earlier.wait_ends
+    and later.longest_wait >= earlier.longest_wait
+    and every origin: Timestamp {
+      if earlier.requests.has(origin) { later.requests.has(origin) }
+    }
+}
