@@ -75,11 +75,13 @@ fn collect_samples(socket: net.Socket, options: Options) -> List<Sample> {
     }
   }
 
-  // Short of a flood, no kiss is left unread when a request falls due.
+  // Short of a flood, no kiss is left unread when a request falls due. That's claimed of a
+  // `wait_for_turn` that returns true, as the latest one did.
   claim before Udp.write(_, _) {
     if Udp.write called { last wait_for_turn(_, _, _, _) returned true }
   }
 
+  // And it came after the previous request, so one turn can't let two requests through.
   claim before Udp.write(_, _) {
     after Udp.write(_, _) returned _ { wait_for_turn returned true }
   }
