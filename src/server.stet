@@ -1,12 +1,11 @@
 // The `serve` command. One task answers the datagrams in turn, since no answer has to wait.
-import addr { Addr }
 import cli
 import net
-import rate_limit { Window, WindowLimit }
 import serving
 import tasks
 import ./clients { Capacity, Clients }
-import ./limits { InForce, Line, no_rule }
+import ./event_log { EventLog }
+import ./limits { InForce, no_rule }
 import ./limits_file { Snapshot }
 import ./pace { Patience, Period, Policy, Polls, Verdict }
 import ./wall_clock
@@ -75,7 +74,7 @@ fn serve(socket: net.Socket, edit clients: Clients) {
     last Udp.receive returned :closed | :malformed or wall_clock.now failed _
   }
 
-  var datagram = List<u8>(), log = EventLog {}
+  var datagram = List<u8>(), log = EventLog.new()
   loop {
     datagram.clear()
     match Udp.receive(socket, edit datagram, wire.packet_size) {
@@ -177,45 +176,5 @@ spec fn carries(packet: wire.Packet?, verdict: Verdict?) -> Bool {
     some(:kiss(wait) | :last_kiss(wait)) =>
       packet is some(:kiss(_, named)) and named == wait.micros() * 1000
     some(:silence | :refused) | none => false
-  }
-}
-
-// Senders can be forged, so without a limit anyone could fill the operator's disk with lines.
-const log_limit = WindowLimit { n: 20, per: 1m }
-
-type EventLog {
-  drops: Window = Window.new(),
-  full_table: Window = Window.new(),
-  refusals: Window = Window.new(),
-  releases: Window = Window.new(),
-}
-
-// Tells the operator why a client is getting no replies, and when a release ends its drop.
-fn EventLog.report(
-  edit self,
-  client: Addr,
-  verdict: Verdict?,
-  now: MonotonicTime,
-  line: Line? = none,
-  was_dropped: Bool = false,
-) {
-  if verdict is some(:last_kiss(wait)) and @drops.try_take(log_limit, now) is :allowed {
-    Log.line("{client} keeps ignoring kisses, and is dropped for {wait}")
-  }
-
-  if was_dropped
-      and verdict is not some(:silence)
-      and @releases.try_take(log_limit, now) is :allowed {
-    Log.line("{client} is no longer dropped, since its limit was raised")
-  }
-
-  if verdict is none and @full_table.try_take(log_limit, now) is :allowed {
-    Log.line("no room for {client}: no quiet client was found to evict (see --max-clients)")
-  }
-
-  if verdict is some(:refused)
-      and line is some(by)
-      and @refusals.try_take(log_limit, now) is :allowed {
-    Log.line("{client} is refused by line {by.number} of the limits")
   }
 }

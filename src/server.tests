@@ -1,48 +1,6 @@
 import fake_net { Network }
 import unix { FakeProcess }
 
-const someone = Addr.v4(0x0a00_0001)
-
-test "a flood of events is logged only up to the limit, and doesn't hide the other kind" {
-  now = Clock.monotonic()
-  var log = EventLog {}
-  for _ in 0..100 { log.report(someone, none, now) }
-  expect Log.line.calls.size == 20
-  for _ in 0..100 { log.report(someone, :last_kiss(1s), now) }
-  expect Log.line.calls.size == 40
-  log.report(someone, none, now + 1m)
-  expect Log.line.calls.size == 41
-}
-
-test "refusals are logged up to a limit of their own" {
-  now = Clock.monotonic()
-  line = Line { number: 2, rule: :refuse }
-  var log = EventLog {}
-  for verdict in [some(Verdict.refused), none, :last_kiss(1s)] {
-    for _ in 0..100 { log.report(someone, verdict, now, line) }
-  }
-
-  log.report(someone, :refused, now + 1m - 1us, line)
-  expect Log.line.calls.size == 60
-  log.report(someone, :refused, now + 1m, line)
-  expect Log.line.calls.size == 61
-}
-
-test "releases from a drop are logged up to a limit of their own" {
-  now = Clock.monotonic()
-  line = Line { number: 2, rule: :refuse }
-  var log = EventLog {}
-  for verdict in [some(Verdict.refused), none, :last_kiss(1s)] {
-    for _ in 0..100 { log.report(someone, verdict, now, line) }
-  }
-
-  for _ in 0..100 { log.report(someone, :time, now, was_dropped: true) }
-  log.report(someone, :time, now + 1m - 1us, was_dropped: true)
-  expect Log.line.calls.size == 80
-  log.report(someone, :time, now + 1m, was_dropped: true)
-  expect Log.line.calls.size == 81
-}
-
 // Many clients at once, each at an address of its own.
 const policy = Policy { polls: 2, window: 10s, drop_after: 3, drop_for: 30s }
 
@@ -174,7 +132,7 @@ test "a request from [::]:0 isn't answered, and doesn't stop the server"
     with fake_net, Process = FakeProcess {} {
   Network.set_faults(fake_net.no_faults)
   socket = net.listen_udp("127.0.0.1", 123)
-  var clients = Clients.new(policy, 1), log = EventLog {}
+  var clients = Clients.new(policy, 1), log = EventLog.new()
   answer(socket, edit clients, edit log, net.fake_sender([0; 16], 0), wire.encode(:request(7)))
   expect Udp.reply never called
   expect serve_one_request(socket, edit clients) is some(:time(..))
