@@ -3,8 +3,8 @@ import addr { Addr }
 import lru { Lru }
 import rate_limit { micros_of }
 import ./history { Event, history_of }
-import ./limits { Rule, no_rule }
-import ./pace { Pace, Policy, Verdict, end_of_time }
+import ./limits { Rule }
+import ./pace { Decision, Pace, Policy, end_of_time }
 
 // How many clients one newcomer may look through for a quiet one. This bounds the work that a
 // datagram can cause, and the next newcomer carries on from there.
@@ -50,13 +50,14 @@ pub spec fn Clients.capacity(self) -> Int { @paces.max_entries }
 pub spec fn Clients.verdicts(self) -> [Event] { @events }
 
 // Returns none if the client is new and there's no room for it.
-pub fn Clients.poll(edit self, client: Addr, now: MonotonicTime, rule: Rule = no_rule) -> Verdict? {
+pub fn Clients.poll(edit self, client: Addr, now: MonotonicTime, rule: Rule) -> Decision? {
   claim never panics except [clock_is_broken]
   claim before clock_is_broken { now < old @latest_poll or now > end_of_time }
   spec past = history_of(old @events, client)
   spec present = rule.policy(old @policy)
   claim match result {
-    some(verdict) => past.is_fair(verdict, present, micros_of(now))
+    some(Decision { verdict, ended_drop }) => past.is_fair(verdict, present, micros_of(now))
+      and ended_drop == (past.is_dropped and past.is_released(present, micros_of(now)))
       and @events == old @events + [Event { client, verdict, present, at: now }]
     none => rule is not :refuse
       and past.has_lapsed(micros_of(now))
@@ -65,7 +66,7 @@ pub fn Clients.poll(edit self, client: Addr, now: MonotonicTime, rule: Rule = no
   }
 
   // A refused address is sent nothing, unless it's still under the limit of a kiss.
-  claim if rule is :refuse and result is not some(:refused) {
+  claim if rule is :refuse and result?.verdict is not some(:refused) {
     past.kiss is some(kiss) and micros_of(now) < kiss.due + kiss.policy.window.micros()
   }
 
@@ -73,7 +74,7 @@ pub fn Clients.poll(edit self, client: Addr, now: MonotonicTime, rule: Rule = no
   claim if past.kiss is some(kiss) and micros_of(now) < kiss.due {
     (present is some(limit)
         and (limit.polls > kiss.policy.polls or limit.drop_after > kiss.policy.drop_after))
-      or match result {
+      or match result?.verdict {
         some(:kiss(wait) | :last_kiss(wait)) =>
           not past.is_dropped and micros_of(now) + wait.micros() >= kiss.due
         some(:silence) => past.is_dropped
@@ -84,21 +85,21 @@ pub fn Clients.poll(edit self, client: Addr, now: MonotonicTime, rule: Rule = no
   // A released client always hears back, and is sent the time exactly when it has room.
   claim if past.is_released(present, micros_of(now)) and present is some(limit) {
     if past.answers_in_window(micros_of(now)) < limit.polls {
-      result is some(:time)
+      result?.verdict is some(:time)
     } else {
-      result is some(:kiss(_))
+      result?.verdict is some(:kiss(_))
     }
   }
 
   // A refused request takes no place, and changes nothing about any client.
-  claim if result is some(:refused) { identical(@paces, old @paces) }
+  claim if result?.verdict is some(:refused) { identical(@paces, old @paces) }
   claim @policy == old @policy and @paces.max_entries == old @paces.max_entries
 
   if now < @latest_poll or now > end_of_time { clock_is_broken() }
   @latest_poll = now
   policy = rule.policy(@policy) else @held_policy(client, now) else {
     @events = proof_only(@events + [Event { client, verdict: :refused, present, at: now }])
-    return :refused
+    return Decision { verdict: :refused }
   }
 
   if @paces.peek_index(client) is none {
@@ -108,7 +109,8 @@ pub fn Clients.poll(edit self, client: Addr, now: MonotonicTime, rule: Rule = no
 
   index = @paces.find_index(client) else panic("the client has an entry")
   spec before = @paces
-  verdict = @paces.value(index).poll(policy, now)
+  decision = @paces.value(index).poll(policy, now)
+  spec verdict = decision.verdict
   @events = proof_only(@events + [Event { client, verdict, present, at: now }])
   prove every other: Addr { is_tracked(other, @paces, @events, now) } by {
     lru.value_of_after_update(@paces, before, index, other)
@@ -121,12 +123,7 @@ pub fn Clients.poll(edit self, client: Addr, now: MonotonicTime, rule: Rule = no
     history.fairness_keeps_allowance(past, verdict, present, micros_of(now), any_policy)
   }
 
-  verdict
-}
-
-pub fn Clients.is_dropped(self, client: Addr, now: MonotonicTime) -> Bool {
-  index = @paces.peek_index(client) else return false
-  @paces.value(index).is_dropped(now)
+  decision
 }
 
 // This only peeks, so that a refused request does nothing to keep its client's place.

@@ -1,36 +1,41 @@
-import ./limits { Settings, office }
+import ./limits { Settings, no_rule, office }
+import ./pace { Verdict }
 
 const one_in_ten = Policy { polls: 1, window: 10s, drop_after: 3, drop_for: 60s }
+
+fn Clients.ask(edit self, client: Addr, now: MonotonicTime, rule: Rule = no_rule) -> Verdict? {
+  @poll(client, now, rule)?.verdict
+}
 
 test "each address has its own window" {
   now = Clock.monotonic()
   var clients = Clients.new(one_in_ten, 10)
   for client in [Addr.v4(1), Addr.v4(2), Addr.v6(0, 1), Addr.v6(0, 2)] {
-    expect clients.poll(client, now) == :time
+    expect clients.ask(client, now) == :time
   }
 
-  expect clients.poll(:v4(1), now) == :kiss(10s)
+  expect clients.ask(:v4(1), now) == :kiss(10s)
 }
 
 test "a flood of newcomers can't win a client a fresh allowance" {
   now = Clock.monotonic()
   var clients = Clients.new(one_in_ten, 2)
-  expect clients.poll(:v4(0), now) == :time
-  expect clients.poll(:v4(1), now) == :time
-  for n in 2..100 { expect clients.poll(:v4(u32(n)), now + 1s) is none }
-  expect clients.poll(:v4(0), now + 2s) == :kiss(8s)
+  expect clients.ask(:v4(0), now) == :time
+  expect clients.ask(:v4(1), now) == :time
+  for n in 2..100 { expect clients.ask(:v4(u32(n)), now + 1s) is none }
+  expect clients.ask(:v4(0), now + 2s) == :kiss(8s)
 }
 
 test "a newcomer takes a quiet client's place, and not that of one who was told to come back" {
   now = Clock.monotonic()
   var clients = Clients.new(one_in_ten, 2)
-  expect clients.poll(:v4(0), now) == :time
-  expect clients.poll(:v4(0), now) == :kiss(10s)
-  expect clients.poll(:v4(1), now) == :time
+  expect clients.ask(:v4(0), now) == :time
+  expect clients.ask(:v4(0), now) == :kiss(10s)
+  expect clients.ask(:v4(1), now) == :time
 
-  expect clients.poll(:v4(2), now + 10s) == :time
-  expect clients.poll(:v4(3), now + 10s) is none
-  expect clients.poll(:v4(0), now + 11s) == :time
+  expect clients.ask(:v4(2), now + 10s) == :time
+  expect clients.ask(:v4(3), now + 10s) is none
+  expect clients.ask(:v4(0), now + 11s) == :time
   expect clients.paces.size() == 2
 }
 
@@ -38,12 +43,12 @@ test "a quiet client is found behind many that aren't" {
   now = Clock.monotonic()
   var clients = Clients.new(one_in_ten, max_eviction_tries + 1)
   for n in 0..max_eviction_tries {
-    for _ in 0..2 { _ = clients.poll(:v4(u32(n)), now) }
+    for _ in 0..2 { _ = clients.ask(:v4(u32(n)), now) }
   }
 
-  expect clients.poll(:v4(100), now) == :time
-  expect clients.poll(:v4(101), now + 10s) is none
-  expect clients.poll(:v4(101), now + 10s) == :time
+  expect clients.ask(:v4(100), now) == :time
+  expect clients.ask(:v4(101), now + 10s) is none
+  expect clients.ask(:v4(101), now + 10s) == :time
 }
 
 test "a newcomer looks at 16 clients for a quiet one" {
@@ -51,20 +56,20 @@ test "a newcomer looks at 16 clients for a quiet one" {
   kissed = each(15, 16)
   var clients = Clients.new(one_in_ten, kissed + 1)
   for n in 0..kissed {
-    for _ in 0..2 { _ = clients.poll(:v4(u32(n)), now) }
+    for _ in 0..2 { _ = clients.ask(:v4(u32(n)), now) }
   }
 
-  expect clients.poll(:v4(100), now) == :time
-  expect (clients.poll(:v4(101), now + 10s) == :time) == (kissed == 15)
+  expect clients.ask(:v4(100), now) == :time
+  expect (clients.ask(:v4(101), now + 10s) == :time) == (kissed == 15)
 }
 
 test "a dropped client isn't evicted, though its window is empty" {
   now = Clock.monotonic()
   var clients = Clients.new(one_in_ten, 1)
-  for _ in 0..5 { _ = clients.poll(:v4(0), now) }
-  expect clients.poll(:v4(1), now + 59s) is none
-  expect clients.poll(:v4(0), now + 59s) == :silence
-  expect clients.poll(:v4(1), now + 70s) == :time
+  for _ in 0..5 { _ = clients.ask(:v4(0), now) }
+  expect clients.ask(:v4(1), now + 59s) is none
+  expect clients.ask(:v4(0), now + 59s) == :silence
+  expect clients.ask(:v4(1), now + 70s) == :time
 }
 
 const defaults = Policy { polls: 8, window: 64s, drop_after: 4, drop_for: 5m }
@@ -72,7 +77,7 @@ const defaults = Policy { polls: 8, window: 64s, drop_after: 4, drop_for: 5m }
 // The verdict for a client that goes by this limits file.
 fn Clients.poll_under(edit self, file: Str, address: Str, now: MonotonicTime) -> Verdict? {
   client = addr.parse(address) else panic("not an address")
-  @poll(client, now, limits.parse(file).line_for(client)?.rule else no_rule)
+  @ask(client, now, limits.parse(file).line_for(client)?.rule else no_rule)
 }
 
 test "each address goes by its own line and the options, whatever the order of the lines" {
@@ -142,10 +147,10 @@ test "a refusal and a shorter window don't win a client a fresh allowance" {
 test "a refused request doesn't hide its quiet client from a newcomer" {
   now = Clock.monotonic()
   var clients = Clients.new(one_in_ten, max_eviction_tries + 1)
-  expect clients.poll(:v4(100), now) == :time
-  for n in 0..max_eviction_tries { expect clients.poll(:v4(u32(n)), now + 10s) == :time }
-  expect clients.poll(:v4(100), now + 10s, :refuse) == :refused
-  expect clients.poll(:v4(101), now + 10s) == :time
+  expect clients.ask(:v4(100), now) == :time
+  for n in 0..max_eviction_tries { expect clients.ask(:v4(u32(n)), now + 10s) == :time }
+  expect clients.ask(:v4(100), now + 10s, :refuse) == :refused
+  expect clients.ask(:v4(101), now + 10s) == :time
 }
 
 const strict = "polls=2 window=60s drop-after=1 drop-for=300s"
@@ -330,7 +335,7 @@ test "the table agrees with a model that never forgets" (
       rivals =
         models.count((other, model) => { other != burst.client and model.is_owed_a_place(now) })
 
-      verdict = clients.poll(:v4(u32(burst.client)), start + now)
+      verdict = clients.ask(:v4(u32(burst.client)), start + now)
       if rivals == capacity {
         expect verdict is none
       } else {
@@ -375,7 +380,7 @@ test "the table agrees with the model however the limits change" (
       :poll(client, times) => for _ in 0..times {
         is_full = not has_room_for_both and models[Int(not client)].is_owed_a_place(now)
         edit model = models[Int(client)]
-        verdict = clients.poll(:v4(u32(Int(client))), start + now, rule)
+        verdict = clients.ask(:v4(u32(Int(client))), start + now, rule)
         model.release_if_raised(present, now)
         match model.policy(present, now) {
           none => expect verdict == :refused

@@ -2,7 +2,7 @@
 import addr { Addr }
 import rate_limit { Window, WindowLimit }
 import ./limits { Line }
-import ./pace { Verdict }
+import ./pace { Decision }
 
 // Senders can be forged, so without a limit anyone could fill the operator's disk with lines.
 const log_limit = WindowLimit { n: 20, per: 1m }
@@ -17,31 +17,35 @@ pub type EventLog {
 
 pub fn EventLog.new() -> EventLog { EventLog {} }
 
+// `decision` is none if the table had no room for the client.
 pub fn EventLog.report(
   edit self,
   client: Addr,
-  verdict: Verdict?,
-  now: MonotonicTime,
   line: Line?,
-  was_dropped: Bool,
+  decision: Decision?,
+  now: MonotonicTime,
 ) {
-  if verdict is some(:last_kiss(wait)) and @drops.try_take(log_limit, now) is :allowed {
+  some(Decision { verdict, ended_drop }) = decision else {
+    if may_log(edit @full_table, now) {
+      Log.line("no room for {client}: no quiet client was found to evict (see --max-clients)")
+    }
+
+    return
+  }
+
+  if verdict is :last_kiss(wait) and may_log(edit @drops, now) {
     Log.line("{client} keeps ignoring kisses, and is dropped for {wait}")
   }
 
-  if was_dropped
-      and verdict is not some(:silence)
-      and @releases.try_take(log_limit, now) is :allowed {
+  if ended_drop and may_log(edit @releases, now) {
     Log.line("{client} is no longer dropped, since its limit was raised")
   }
 
-  if verdict is none and @full_table.try_take(log_limit, now) is :allowed {
-    Log.line("no room for {client}: no quiet client was found to evict (see --max-clients)")
-  }
-
-  if verdict is some(:refused)
-      and line is some(by)
-      and @refusals.try_take(log_limit, now) is :allowed {
+  if verdict is :refused and line is some(by) and may_log(edit @refusals, now) {
     Log.line("{client} is refused by line {by.number} of the limits")
   }
+}
+
+fn may_log(edit logged: Window, now: MonotonicTime) -> Bool {
+  logged.try_take(log_limit, now) is :allowed
 }

@@ -1,15 +1,15 @@
 type Event = full_table | drop | refusal | release
 
 fn EventLog.report_one(edit self, event: Event, now: MonotonicTime) {
-  verdict: Verdict? = match event {
+  decision: Decision? = match event {
     :full_table => none
-    :drop => :last_kiss(1s)
-    :refusal => :refused
-    :release => :time
+    :drop => Decision { verdict: :last_kiss(1s) }
+    :refusal => Decision { verdict: :refused }
+    :release => Decision { verdict: :time, ended_drop: true }
   }
 
   line = if event is :refusal { some(Line { number: 2, rule: :refuse }) } else { none }
-  @report(Addr.v4(0x0a00_0001), verdict, now, line, was_dropped: event is :release)
+  @report(Addr.v4(0x0a00_0001), line, decision, now)
 }
 
 test "each kind of event is logged 20 times in a minute, however many there are of the others" {

@@ -23,6 +23,11 @@ fn Policy.is_raised_from(self, earlier: Policy) -> Bool {
 // promise an answer too soon.
 pub type Verdict = time | kiss(wait: Duration) | last_kiss(wait: Duration) | silence | refused
 
+pub data Decision {
+  verdict: Verdict,
+  ended_drop: Bool = false,  // whether this poll released the client from a drop
+}
+
 pub type Pace {
   answers: Answers = Answers.new(),
   latest_kiss: Kiss? = none,
@@ -87,24 +92,30 @@ pub fn Pace.held_policy(self, now: MonotonicTime) -> Policy? {
   if kiss.is_settled or kiss.has_lapsed(now) { none } else { kiss.policy }
 }
 
-pub fn Pace.is_dropped(self, now: MonotonicTime) -> Bool {
-  @latest_kiss is some(kiss) and kiss.is_last and now < kiss.wait_ends
-}
-
 // `present` is the client's policy, unless it's still under that of a kiss.
-pub fn Pace.poll(edit self, present: Policy, now: MonotonicTime) -> Verdict {
+pub fn Pace.poll(edit self, present: Policy, now: MonotonicTime) -> Decision {
   require now <= end_of_time
   spec at = micros_of(now)
   claim every history: History {
     if (old self).sums_up(history, at) {
-      history.is_fair(result, present, at) and @sums_up(history.after(result, present, at), at)
+      history.is_fair(result.verdict, present, at)
+        and @sums_up(history.after(result.verdict, present, at), at)
+        and result.ended_drop == (history.is_dropped and history.is_released(present, at))
     }
   }
 
   if @latest_kiss is some(kiss) and now < kiss.wait_ends {
-    if not present.is_raised_from(kiss.policy) { return @ignore(kiss, now) }
+    if not present.is_raised_from(kiss.policy) { return Decision { verdict: @ignore(kiss, now) } }
     @release(kiss, now)
+    return Decision { verdict: @time_or_kiss(present, now), ended_drop: kiss.is_last }
   }
+
+  Decision { verdict: @time_or_kiss(present, now) }
+}
+
+// Answers a poll from a client that has no wait to sit out.
+fn Pace.time_or_kiss(edit self, present: Policy, now: MonotonicTime) -> Verdict {
+  require now <= end_of_time
 
   if @is_forgiven(now) { @ignored_kisses = 0 }
   policy = @held_policy(now) else present

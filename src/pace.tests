@@ -5,7 +5,7 @@ const one_in_ten = Policy { ..two_in_ten, polls: 1 }
 fn verdicts(policy: Policy, times: [Duration]) -> List<Verdict> {
   start = Clock.monotonic()
   var pace = Pace.new(), all = List<Verdict>()
-  for time in times { all.push(pace.poll(policy, start + time)) }
+  for time in times { all.push(pace.poll(policy, start + time).verdict) }
   all
 }
 
@@ -32,7 +32,7 @@ test "a client is quiet a window after its last answer, or after its kiss's wait
   expect not pace.is_quiet(start + 10s - 1us)
   expect pace.is_quiet(start + 10s)
 
-  expect pace.poll(two_in_ten, start + 1s) == :kiss(9s)
+  expect pace.poll(two_in_ten, start + 1s).verdict == :kiss(9s)
   expect not pace.is_quiet(start + 20s - 1us)
   expect pace.is_quiet(start + 20s)
 }
@@ -78,7 +78,7 @@ test "ignored kisses add up across windows, until a whole window passes without 
 fn verdicts_under(polls: [(Policy, Duration)]) -> List<Verdict> {
   start = Clock.monotonic()
   var pace = Pace.new(), all = List<Verdict>()
-  for (policy, time) in polls { all.push(pace.poll(policy, start + time)) }
+  for (policy, time) in polls { all.push(pace.poll(policy, start + time).verdict) }
   all
 }
 
@@ -139,7 +139,7 @@ test "a released client keeps its place for a window after its release, not afte
   start = Clock.monotonic()
   var pace = Pace.new()
   for _ in 0..5 { _ = pace.poll(one_in_ten, start) }
-  expect pace.poll(Policy { ..two_in_ten, window: 1s }, start + 5s) == :time
+  expect pace.poll(Policy { ..two_in_ten, window: 1s }, start + 5s).verdict == :time
   expect not pace.is_quiet(start + 15s - 1us)
   expect pace.is_quiet(start + 15s)
 }

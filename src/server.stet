@@ -7,7 +7,7 @@ import ./clients { Capacity, Clients }
 import ./event_log { EventLog }
 import ./limits { InForce, no_rule }
 import ./limits_file { Snapshot }
-import ./pace { Patience, Period, Policy, Polls, Verdict }
+import ./pace { Decision, Patience, Period, Policy, Polls, Verdict }
 import ./wall_clock
 import ./wire
 
@@ -109,13 +109,14 @@ fn answer(
   claim before Udp.reply(_, _, bytes) {
     last Clients.poll(_, polled, _, _) returned decided
       and polled == sender.endpoint()?.address
-      and carries(wire.decode(bytes), decided)
+      and carries(wire.decode(bytes), decided?.verdict)
   }
 
   claim if succeeds {
-    after Clients.poll(_, _, _, _) returned some(:time | :kiss(_) | :last_kiss(_)) {
-      Udp.reply called
-    }
+    after Clients.poll(_, _, _, _) returned some(Decision {
+      verdict: :time | :kiss(_) | :last_kiss(_),
+      ..,
+    }) { Udp.reply called }
   }
 
   claim if succeeds
@@ -157,10 +158,9 @@ fn answer(
   client = endpoint.address
   line = InForce.line_for(client)
   now = Clock.monotonic()
-  was_dropped = clients.is_dropped(client, now)
-  verdict = clients.poll(client, now, line?.rule else no_rule)
-  log.report(client, verdict, now, line, was_dropped)
-  reply: wire.Packet = match (verdict else return) {
+  decision = clients.poll(client, now, line?.rule else no_rule)
+  log.report(client, line, decision, now)
+  reply: wire.Packet = match (decision?.verdict else return) {
     :time => :time(origin, received, wall_clock.now())
     :kiss(wait) | :last_kiss(wait) => :kiss(origin, wait.micros() * 1000)
     :silence | :refused => return
