@@ -61,13 +61,23 @@ fn is_empty(contents: [u8]) -> Bool { contents.is_empty() or contents == "\u{fef
 // If main fails with this, it exits with 2.
 fn bad_file(message: LogLine) -> settings.Invalid { settings.invalid("--limits", message) }
 
-// Puts each good version of the file after `first` in force, until it's canceled.
-pub fn watch(path: Path, first: Snapshot) {
+// A file that has been put in force, and how it was then.
+pub type Loaded { path: Path, first: Snapshot }
+
+// Puts the file in force, or fails if it's bad.
+pub fn load(path: Path) -> Loaded {
+  first = read(path)
+  InForce.replace(first.limits())
+  Loaded { path, first }
+}
+
+// Puts each later good version of the file in force, until it's canceled.
+pub fn Loaded.watch(self) {
   claim never uses InForce except [reload]
 
-  var seen = first
+  var seen = @first
   while tasks.sleep(check_interval) is :woke {
-    latest = read(path)
+    latest = read(@path)
     if tasks.is_canceled() { return }
     if latest == seen { continue }
     seen = latest

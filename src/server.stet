@@ -6,7 +6,7 @@ import tasks
 import ./clients { Capacity, Clients }
 import ./event_log { EventLog }
 import ./limits { InForce, no_rule }
-import ./limits_file { Snapshot }
+import ./limits_file { Loaded }
 import ./pace { Decision, Patience, Period, Policy, Polls, Verdict }
 import ./wall_clock
 import ./wire
@@ -27,23 +27,22 @@ pub fn run(options: Options) {
 
   Options { listen, polls, window, drop_after, drop_for, max_clients, .. } = options
   path = options.limits?.path()
-  first = path.map(file => limits_file.read(file))
-  if first is some(snapshot) { InForce.replace(snapshot.limits()) }
+  file = path.map(given => limits_file.load(given))
   var clients = Clients.new(Policy { polls, window, drop_after, drop_for }, max_clients)
   _serving = serving.begin()
   ignore_sighup()
   socket = net.listen_udp(listen.host, listen.port)
   port = LocalPort.of_socket(socket) else fail SocketFailed {}
   Console.line("listening on {listen.line_with_port(port)}")
-  tasks.cancel_when(() => serve(socket, edit clients), () => watch_until_term(path, first))
+  tasks.cancel_when(() => serve(socket, edit clients), () => watch_until_term(file))
 }
 
 // This returns at once, and from then on SIGHUP is only counted. A changed file needs no signal.
 fn ignore_sighup() { _ = Reload.wait(-1) }
 
-fn watch_until_term(path: Path?, first: Snapshot?) {
-  if path is some(file) and first is some(snapshot) {
-    _ = tasks.cancel_when(() => Signal.wait_for_term(), () => limits_file.watch(file, snapshot))
+fn watch_until_term(file: Loaded?) {
+  if file is some(loaded) {
+    _ = tasks.cancel_when(() => Signal.wait_for_term(), () => loaded.watch())
   } else {
     _ = Signal.wait_for_term()
   }
