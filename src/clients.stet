@@ -97,7 +97,10 @@ pub fn Clients.poll(edit self, client: Addr, now: MonotonicTime, rule: Rule) -> 
 
   if now < @latest_poll or now > end_of_time { clock_is_broken() }
   @latest_poll = now
-  policy = rule.policy(@policy) else @held_policy(client, now) else {
+  given = rule.policy(@policy)  // the same as `present`, which is only for proofs
+
+  // This comes first, so that a refused request neither takes a place nor helps to keep one.
+  if given is none and not @is_under_a_kiss(client, now) {
     @events = proof_only(@events + [Event { client, verdict: :refused, present, at: now }])
     return Decision { verdict: :refused }
   }
@@ -109,7 +112,7 @@ pub fn Clients.poll(edit self, client: Addr, now: MonotonicTime, rule: Rule) -> 
 
   index = @paces.find_index(client) else panic("the client has an entry")
   spec before = @paces
-  decision = @paces.value(index).poll(policy, now)
+  decision = @paces.value(index).poll(given, now)
   spec verdict = decision.verdict
   @events = proof_only(@events + [Event { client, verdict, present, at: now }])
   prove every other: Addr { is_tracked(other, @paces, @events, now) } by {
@@ -126,11 +129,12 @@ pub fn Clients.poll(edit self, client: Addr, now: MonotonicTime, rule: Rule) -> 
   decision
 }
 
-// This only peeks, so that a refused request does nothing to keep its client's place.
-fn Clients.held_policy(self, client: Addr, now: MonotonicTime) -> Policy? {
+// This only peeks, which doesn't count as hearing from the client.
+fn Clients.is_under_a_kiss(self, client: Addr, now: MonotonicTime) -> Bool {
   require now <= end_of_time
 
-  @paces.value(try @paces.peek_index(client)).held_policy(now)
+  index = @paces.peek_index(client) else return false
+  @paces.value(index).held_policy(now) is not none
 }
 
 fn clock_is_broken() -> never { panic("the monotonic clock went back, or ran out") }

@@ -15,10 +15,6 @@ pub type Patience = Int where it >= 1
 // ignores `drop_after` kisses is dropped for `drop_for`.
 pub data Policy { polls: Polls, window: Period, drop_after: Patience, drop_for: Period }
 
-fn Policy.is_raised_from(self, earlier: Policy) -> Bool {
-  @polls > earlier.polls or @drop_after > earlier.drop_after
-}
-
 // A drop begins with a kiss that names its length. Without that, the client's latest kiss would
 // promise an answer too soon.
 pub type Verdict = time | kiss(wait: Duration) | last_kiss(wait: Duration) | silence | refused
@@ -39,6 +35,11 @@ data Kiss {
   wait_ends: MonotonicTime,  // a poll before then ignores it
   is_last: Bool = false,     // whether it began a drop
   is_settled: Bool = false,  // whether the client has been sent the time since, or released
+}
+
+// A refusal, where `present` is none, is never a raise.
+fn Kiss.is_released_by(self, present: Policy?) -> Bool {
+  present is some(given) and (given.polls > @policy.polls or given.drop_after > @policy.drop_after)
 }
 
 fn Kiss.has_lapsed(self, now: MonotonicTime) -> Bool { now >= @wait_ends + @policy.window }
@@ -92,8 +93,9 @@ pub fn Pace.held_policy(self, now: MonotonicTime) -> Policy? {
   if kiss.is_settled or kiss.has_lapsed(now) { none } else { kiss.policy }
 }
 
-// `present` is the client's policy, unless it's still under that of a kiss.
-pub fn Pace.poll(edit self, present: Policy, now: MonotonicTime) -> Decision {
+// `present` is the policy that the file and the options now give the client, or none if they refuse
+// it. The client goes by that, unless it's still under the policy of a kiss.
+pub fn Pace.poll(edit self, present: Policy?, now: MonotonicTime) -> Decision {
   require now <= end_of_time
   spec at = micros_of(now)
   claim every history: History {
@@ -105,20 +107,20 @@ pub fn Pace.poll(edit self, present: Policy, now: MonotonicTime) -> Decision {
   }
 
   if @latest_kiss is some(kiss) and now < kiss.wait_ends {
-    if not present.is_raised_from(kiss.policy) { return Decision { verdict: @ignore(kiss, now) } }
+    if not kiss.is_released_by(present) { return Decision { verdict: @ignore(kiss, now) } }
     @release(kiss, now)
-    return Decision { verdict: @time_or_kiss(present, now), ended_drop: kiss.is_last }
+    return Decision { verdict: @decide(present, now), ended_drop: kiss.is_last }
   }
 
-  Decision { verdict: @time_or_kiss(present, now) }
+  Decision { verdict: @decide(present, now) }
 }
 
 // Answers a poll from a client that has no wait to sit out.
-fn Pace.time_or_kiss(edit self, present: Policy, now: MonotonicTime) -> Verdict {
+fn Pace.decide(edit self, present: Policy?, now: MonotonicTime) -> Verdict {
   require now <= end_of_time
 
+  policy = @held_policy(now) else present else return :refused
   if @is_forgiven(now) { @ignored_kisses = 0 }
-  policy = @held_policy(now) else present
   room_at = @answers.fewer_from(policy.polls)
   if now < room_at {
     prove @answers.count_at(micros_of(room_at) - 1) >= policy.polls
