@@ -4,7 +4,7 @@ import lru { Lru }
 import rate_limit { micros_of }
 import ./history { Event, history_of }
 import ./limits { Rule }
-import ./pace { Decision, Pace, Policy, end_of_time }
+import ./pace { Decision, Pace, Limit, end_of_time }
 
 // How many clients one newcomer may look through for a quiet one. This bounds the work that a
 // datagram can cause, and the next newcomer carries on from there.
@@ -13,7 +13,7 @@ const max_eviction_tries = 16
 pub type Capacity = Int where it >= 1
 
 pub type Clients {
-  pub readonly policy: Policy,  // for whatever a client's rule leaves out
+  pub readonly default_limit: Limit,  // for whatever a client's rule leaves out
   paces: Lru<Addr, Pace>,
   latest_poll: MonotonicTime = MonotonicTime.distant_past(),
   events: ProofOnly<List<Event>> = proof_only([]),
@@ -21,9 +21,7 @@ pub type Clients {
   claim lru.is_well_formed(@paces) and lru.is_within_limits(@paces) and @paces.max_weight == 0
   claim every entry in @paces.entries { lru.never_expires(entry) }
   claim every client: Addr { is_tracked(client, @paces, @events, @latest_poll) }
-  claim every client: Addr, policy: Policy {
-    history_of(@events, client).is_within_allowance(policy)
-  }
+  claim every client: Addr, limit: Limit { history_of(@events, client).is_within_allowance(limit) }
 
 // Whether the table has a true summary of the client's history, or else has no need of one.
 spec fn is_tracked(
@@ -38,10 +36,12 @@ spec fn is_tracked(
   }
 }
 
-pub fn Clients.new(policy: Policy, capacity: Capacity) -> Clients {
-  claim result.policy == policy and result.capacity() == capacity and result.verdicts() == []
+pub fn Clients.new(default_limit: Limit, capacity: Capacity) -> Clients {
+  claim result.default_limit == default_limit
+    and result.capacity() == capacity
+    and result.verdicts() == []
 
-  Clients { policy, paces: Lru.new(max_entries: capacity, max_weight: 0) }
+  Clients { default_limit, paces: Lru.new(max_entries: capacity, max_weight: 0) }
 }
 
 pub spec fn Clients.capacity(self) -> Int { @paces.max_entries }
@@ -54,7 +54,7 @@ pub fn Clients.poll(edit self, client: Addr, now: MonotonicTime, rule: Rule) -> 
   claim never panics except [clock_is_broken]
   claim before clock_is_broken { now < old @latest_poll or now > end_of_time }
   spec past = history_of(old @events, client)
-  spec present = rule.policy(old @policy)
+  spec present = rule.limit(old @default_limit)
   claim match result {
     some(Decision { verdict, ended_drop }) => past.is_fair(verdict, present, micros_of(now))
       and ended_drop == (past.is_dropped and past.is_released(present, micros_of(now)))
@@ -67,13 +67,13 @@ pub fn Clients.poll(edit self, client: Addr, now: MonotonicTime, rule: Rule) -> 
 
   // A refused address is sent nothing, unless it's still under the limit of a kiss.
   claim if rule is :refuse and result?.verdict is not some(:refused) {
-    past.kiss is some(kiss) and micros_of(now) < kiss.due + kiss.policy.window.micros()
+    past.kiss is some(kiss) and micros_of(now) < kiss.due + kiss.limit.window.micros()
   }
 
   // A wait or a drop ends early only for a client whose limit is raised.
   claim if past.kiss is some(kiss) and micros_of(now) < kiss.due {
     (present is some(limit)
-        and (limit.polls > kiss.policy.polls or limit.drop_after > kiss.policy.drop_after))
+        and (limit.polls > kiss.limit.polls or limit.drop_after > kiss.limit.drop_after))
       or match result?.verdict {
         some(:kiss(wait) | :last_kiss(wait)) =>
           not past.is_dropped and micros_of(now) + wait.micros() >= kiss.due
@@ -93,11 +93,11 @@ pub fn Clients.poll(edit self, client: Addr, now: MonotonicTime, rule: Rule) -> 
 
   // A refused request takes no place, and changes nothing about any client.
   claim if result?.verdict is some(:refused) { identical(@paces, old @paces) }
-  claim @policy == old @policy and @paces.max_entries == old @paces.max_entries
+  claim @default_limit == old @default_limit and @paces.max_entries == old @paces.max_entries
 
   if now < @latest_poll or now > end_of_time { clock_is_broken() }
   @latest_poll = now
-  given = rule.policy(@policy)  // the same as `present`, which is only for proofs
+  given = rule.limit(@default_limit)  // the same as `present`, which is only for proofs
 
   // This comes first, so that a refused request neither takes a place nor helps to keep one.
   if given is none and not @is_under_a_kiss(client, now) {
@@ -120,10 +120,8 @@ pub fn Clients.poll(edit self, client: Addr, now: MonotonicTime, rule: Rule) -> 
   }
 
   proof lru.value_of_after_update(@paces, before, index, client)
-  prove every any_policy: Policy {
-    history_of(@events, client).is_within_allowance(any_policy)
-  } by {
-    history.fairness_keeps_allowance(past, verdict, present, micros_of(now), any_policy)
+  prove every any_limit: Limit { history_of(@events, client).is_within_allowance(any_limit) } by {
+    history.fairness_keeps_allowance(past, verdict, present, micros_of(now), any_limit)
   }
 
   decision
@@ -134,7 +132,7 @@ fn Clients.is_under_a_kiss(self, client: Addr, now: MonotonicTime) -> Bool {
   require now <= end_of_time
 
   index = @paces.peek_index(client) else return false
-  @paces.value(index).held_policy(now) is not none
+  @paces.value(index).held_limit(now) is not none
 }
 
 fn clock_is_broken() -> never { panic("the monotonic clock went back, or ran out") }

@@ -1,7 +1,7 @@
 import ./limits { Settings, no_rule, office }
 import ./pace { Verdict }
 
-const one_in_ten = Policy { polls: 1, window: 10s, drop_after: 3, drop_for: 60s }
+const one_in_ten = Limit { polls: 1, window: 10s, drop_after: 3, drop_for: 60s }
 
 fn Clients.ask(edit self, client: Addr, now: MonotonicTime, rule: Rule = no_rule) -> Verdict? {
   @poll(client, now, rule)?.verdict
@@ -72,7 +72,7 @@ test "a dropped client isn't evicted, though its window is empty" {
   expect clients.ask(:v4(1), now + 70s) == :time
 }
 
-const defaults = Policy { polls: 8, window: 64s, drop_after: 4, drop_for: 5m }
+const defaults = Limit { polls: 8, window: 64s, drop_after: 4, drop_for: 5m }
 
 // The verdict for a client that goes by this limits file.
 fn Clients.poll_under(edit self, file: Str, address: Str, now: MonotonicTime) -> Verdict? {
@@ -259,17 +259,17 @@ test "raising drop-after again and again wins a client no extra answer" {
 type Model {
   counts_until: List<Duration> = [],
   come_back_at: Duration = 0s,
-  kissed_under: Policy? = none,
+  kissed_under: Limit? = none,
   is_settled: Bool = false,
   is_dropped: Bool = false,
   ignored: Int = 0,
 }
 
 fn Model.was_kissed_lately(self, now: Duration) -> Bool {
-  @kissed_under is some(policy) and now < @come_back_at + policy.window
+  @kissed_under is some(limit) and now < @come_back_at + limit.window
 }
 
-fn Model.release_if_raised(edit self, present: Policy?, now: Duration) {
+fn Model.release_if_raised(edit self, present: Limit?, now: Duration) {
   (some(was), some(limit)) = (@kissed_under, present) else return
   if now < @come_back_at and (limit.polls > was.polls or limit.drop_after > was.drop_after) {
     @come_back_at = now
@@ -279,17 +279,17 @@ fn Model.release_if_raised(edit self, present: Policy?, now: Duration) {
   }
 }
 
-// Both policies are none for a client that's refused.
-fn Model.policy(self, present: Policy?, now: Duration) -> Policy? {
+// Both limits are none for a client that's refused.
+fn Model.limit(self, present: Limit?, now: Duration) -> Limit? {
   if @was_kissed_lately(now) and not @is_settled { @kissed_under } else { present }
 }
 
-fn Model.poll(edit self, policy: Policy, now: Duration) -> Verdict {
+fn Model.poll(edit self, limit: Limit, now: Duration) -> Verdict {
   if now < @come_back_at {
     if @is_dropped { return :silence }
     @ignored += 1
-    if @ignored < policy.drop_after { return :kiss(@come_back_at - now) }
-    wait = max(@come_back_at - now, policy.drop_for)
+    if @ignored < limit.drop_after { return :kiss(@come_back_at - now) }
+    wait = max(@come_back_at - now, limit.drop_for)
     @come_back_at = now + wait
     @is_dropped = true
     return :last_kiss(wait)
@@ -298,15 +298,15 @@ fn Model.poll(edit self, policy: Policy, now: Duration) -> Verdict {
   if @is_dropped or not @was_kissed_lately(now) { @ignored = 0 }
   @is_dropped = false
   var wait = 0s
-  while @counts_until.count(end => now + wait < end) >= policy.polls { wait += 1s }
+  while @counts_until.count(end => now + wait < end) >= limit.polls { wait += 1s }
   @is_settled = wait == 0s
   if @is_settled {
-    @counts_until.push(now + policy.window)
+    @counts_until.push(now + limit.window)
     return :time
   }
 
   @come_back_at = now + wait
-  @kissed_under = policy
+  @kissed_under = limit
   :kiss(wait)
 }
 
@@ -326,9 +326,9 @@ test "the table agrees with a model that never forgets" (
   capacity: Few,
   bursts: List<Burst>,
 ) {
-  policy = Policy { polls, window: 4s, drop_after, drop_for: drop_for * 3s }
+  limit = Limit { polls, window: 4s, drop_after, drop_for: drop_for * 3s }
   start = Clock.monotonic()
-  var clients = Clients.new(policy, capacity), models = Map<Int, Model>(), now = 0s
+  var clients = Clients.new(limit, capacity), models = Map<Int, Model>(), now = 0s
   for burst in bursts {
     now += burst.after_seconds * 1s
     for _ in 0..burst.polls {
@@ -339,7 +339,7 @@ test "the table agrees with a model that never forgets" (
       if rivals == capacity {
         expect verdict is none
       } else {
-        expect verdict == models.get_or_insert(burst.client, Model {}).poll(policy, now)
+        expect verdict == models.get_or_insert(burst.client, Model {}).poll(limit, now)
       }
 
       expect clients.paces.size() <= capacity
@@ -357,7 +357,7 @@ test "the table agrees with the model however the limits change" (
 ) {
   start = Clock.monotonic()
   var clients = Clients.new(defaults, if has_room_for_both { 2 } else { 1 })
-  var models = [Model {}, Model {}], now = 0s, rule = no_rule, present: Policy? = none
+  var models = [Model {}, Model {}], now = 0s, rule = no_rule, present: Limit? = none
   for step in [Step.allow(first)] + steps {
     match step {
       :wait(seconds) => now += seconds * 1s
@@ -370,22 +370,17 @@ test "the table agrees with the model however the limits change" (
           drop_for: drop_for * 3s,
         })
 
-        present = Policy {
-          polls,
-          window: window * window * 1s,
-          drop_after,
-          drop_for: drop_for * 3s,
-        }
+        present = Limit { polls, window: window * window * 1s, drop_after, drop_for: drop_for * 3s }
       }
       :poll(client, times) => for _ in 0..times {
         is_full = not has_room_for_both and models[Int(not client)].is_owed_a_place(now)
         edit model = models[Int(client)]
         verdict = clients.ask(:v4(u32(Int(client))), start + now, rule)
         model.release_if_raised(present, now)
-        match model.policy(present, now) {
+        match model.limit(present, now) {
           none => expect verdict == :refused
           some(_) if is_full => expect verdict is none
-          some(policy) => expect verdict == model.poll(policy, now)
+          some(limit) => expect verdict == model.poll(limit, now)
         }
       }
     }

@@ -1,6 +1,6 @@
 // The two ways that `query` reads its socket. Both look at each datagram for a kiss.
 import net
-import ./kisses { Kiss, Kisses }
+import ./kisses { ReceivedKiss, Kisses }
 import ./query_errors { Error, Miss }
 import ./wire
 
@@ -53,7 +53,7 @@ pub fn read_any_size_now(socket: net.Socket, edit kisses: Kisses) -> Backlog {
 }
 
 fn note_kiss(edit kisses: Kisses, datagram: [u8]) {
-  if kisses.note(datagram, Clock.monotonic()) is some(Kiss { request_number, wait }) {
+  if kisses.note(datagram, Clock.monotonic()) is some(ReceivedKiss { request_number, wait }) {
     Log.line("request {request_number}: the server asks for a wait of {wait}")
   }
 }

@@ -11,7 +11,7 @@ pub type Kisses {
 // Only a request's first kiss counts, so that repeating one can't hold us up forever.
 pub data Request { number: Int, is_kissed: Bool = false }
 
-pub data Kiss { request_number: Int, wait: Duration }
+pub data ReceivedKiss { request_number: Int, wait: Duration }
 
 pub fn Kisses.new() -> Kisses { Kisses {} }
 
@@ -22,7 +22,7 @@ pub fn Kisses.add_request(edit self, origin: Timestamp, number: Int) {
 }
 
 // Returns none unless the datagram is the first kiss for one of our requests.
-pub fn Kisses.note(edit self, datagram: [u8], now: MonotonicTime) -> Kiss? {
+pub fn Kisses.note(edit self, datagram: [u8], now: MonotonicTime) -> ReceivedKiss? {
   // The wait is rounded up to a whole microsecond, so that obeying it is enough.
   claim if wire.decode(datagram) is some(:kiss(echo, named))
       and (old @requests).get(echo) is some(request)
@@ -52,7 +52,7 @@ pub fn Kisses.note(edit self, datagram: [u8], now: MonotonicTime) -> Kiss? {
 
   // The extra thousandth allows for this machine's clock running faster than the server's.
   @wait_ends = max(@wait_ends, now + wait + wait / 1000)
-  Kiss { request_number, wait }
+  ReceivedKiss { request_number, wait }
 }
 
 // Whether it accounts for every kiss that the calling function has noted.

@@ -1,7 +1,7 @@
 // What a limits file says, and which of its lines a client goes by. README.md has the format.
 import addr { Addr, Net, Table }
 import cli
-import ./pace { Patience, Period, Policy, Polls }
+import ./pace { Patience, Period, Limit, Polls }
 
 pub data Settings is cli.Cli {
   polls: Polls? = none,
@@ -15,49 +15,51 @@ pub type Rule = allow(Settings) | refuse
 // The rule for a client with no line.
 pub const no_rule = Rule.allow(Settings {})
 
-// Returns none for a refusal.
-pub fn Rule.policy(self, options: Policy) -> Policy? {
+// A client's present limit, which has the options' value for whatever its rule leaves out. Returns
+// none for a refusal.
+pub fn Rule.limit(self, default_limit: Limit) -> Limit? {
   claim (result is none) == (self is :refuse)
-  claim if self == no_rule { result == options }
-  claim if self is :allow(settings) and result is some(policy) {
-    policy.polls == (settings.polls else options.polls)
-      and policy.window == (settings.window else options.window)
-      and policy.drop_after == (settings.drop_after else options.drop_after)
-      and policy.drop_for == (settings.drop_for else options.drop_for)
+  claim if self == no_rule { result == default_limit }
+  claim if self is :allow(settings) and result is some(limit) {
+    limit.polls == (settings.polls else default_limit.polls)
+      and limit.window == (settings.window else default_limit.window)
+      and limit.drop_after == (settings.drop_after else default_limit.drop_after)
+      and limit.drop_for == (settings.drop_for else default_limit.drop_for)
   }
 
   :allow(settings) = self else return none
-  Policy {
-    polls: settings.polls else options.polls,
-    window: settings.window else options.window,
-    drop_after: settings.drop_after else options.drop_after,
-    drop_for: settings.drop_for else options.drop_for,
+  Limit {
+    polls: settings.polls else default_limit.polls,
+    window: settings.window else default_limit.window,
+    drop_after: settings.drop_after else default_limit.drop_after,
+    drop_for: settings.drop_for else default_limit.drop_for,
   }
 }
 
 pub data Line { number: Int, rule: Rule }
 
-pub type Limits { lines: Table<Line> = Table.new() }
+// The whole file, as parsed. What one client goes by is a `Limit`.
+pub type LimitsFile { lines: Table<Line> = Table.new() }
 
-pub fn Limits.empty() -> Limits {
+pub fn LimitsFile.empty() -> LimitsFile {
   claim every client: Addr { result.line_for(client) is none }
 
-  Limits {}
+  LimitsFile {}
 }
 
 // The line with the smallest network that holds the client.
-pub fn Limits.line_for(self, client: Addr) -> Line? {
+pub fn LimitsFile.line_for(self, client: Addr) -> Line? {
   claim never panics
 
   @lines.longest_match(client)
 }
 
-pub fn Limits.replace(edit self, take new: Limits) { self = new }
+pub fn LimitsFile.replace(edit self, take new: LimitsFile) { self = new }
 
 // The limits that the server is going by.
-pub shared port InForce = Limits { line_for, replace }
+pub shared port InForce = LimitsFile { line_for, replace }
 
-default InForce = Limits.empty()
+default InForce = LimitsFile.empty()
 
 pub data BadLine { number: Int, problem: LogLine }
 
@@ -65,10 +67,10 @@ const blank = ascii_set(" \t")
 
 // A comment can be in any encoding. Elsewhere, what isn't UTF-8 makes its word a bad one.
 // `lines` skips one byte order mark at the very start.
-pub fn parse(contents: [u8]) -> Limits {
+pub fn parse(contents: [u8]) -> LimitsFile {
   claim never panics
 
-  var limits = Limits {}
+  var limits = LimitsFile {}
   text = contents.utf8_lossy()
   for index, line in text.lines() {
     number = index + 1

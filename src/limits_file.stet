@@ -5,7 +5,7 @@ import io
 import settings
 import system
 import tasks
-import ./limits { InForce, Limits }
+import ./limits { InForce, LimitsFile }
 
 const max_bytes = 1 << 20
 
@@ -35,7 +35,7 @@ fn read_open(name: Str, file: io.File) -> Snapshot {
   }
 }
 
-pub fn Snapshot.limits(self) -> Limits {
+pub fn Snapshot.limits(self) -> LimitsFile {
   claim never panics
   claim if succeeds {
     @contents is :bytes(bytes)

@@ -26,14 +26,14 @@ claim before Clients.poll(table, _, _, _) {
   }
 }
 
-// That table has the limits that the operator asked for.
+// That table has the size and the default limit that the operator asked for.
 claim before Clients.poll(table, _, _, _) {
   last cli.read<Command> returned :serve(options)
     and table.capacity() == options.max_clients
-    and table.policy.polls == options.polls
-    and table.policy.window == options.window
-    and table.policy.drop_after == options.drop_after
-    and table.policy.drop_for == options.drop_for
+    and table.default_limit.polls == options.polls
+    and table.default_limit.window == options.window
+    and table.default_limit.drop_after == options.drop_after
+    and table.default_limit.drop_for == options.drop_for
 }
 
 // Without `--limits`, no client ever has a line.

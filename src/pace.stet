@@ -11,9 +11,9 @@ pub const end_of_time = MonotonicTime.distant_future() - (1 << 58) * 1us
 
 pub type Patience = Int where it >= 1
 
-// A client is sent the time at most `polls` times in any period of length `window`. One that
-// ignores `drop_after` kisses is dropped for `drop_for`.
-pub data Policy { polls: Polls, window: Period, drop_after: Patience, drop_for: Period }
+// One client's limit. It's sent the time at most `polls` times in any period of length `window`. If
+// it ignores `drop_after` kisses, it's dropped for `drop_for`.
+pub data Limit { polls: Polls, window: Period, drop_after: Patience, drop_for: Period }
 
 // A drop begins with a kiss that names its length. Without that, the client's latest kiss would
 // promise an answer too soon.
@@ -26,23 +26,23 @@ pub data Decision {
 
 pub type Pace {
   answers: Answers = Answers.new(),
-  latest_kiss: Kiss? = none,
+  latest_kiss: SentKiss? = none,
   ignored_kisses: Int = 0,
 }
 
-data Kiss {
-  policy: Policy,            // the one that it was sent under
+data SentKiss {
+  limit: Limit,              // the one that it was sent under
   wait_ends: MonotonicTime,  // a poll before then ignores it
   is_last: Bool = false,     // whether it began a drop
   is_settled: Bool = false,  // whether the client has been sent the time since, or released
 }
 
 // A refusal, where `present` is none, is never a raise.
-fn Kiss.is_released_by(self, present: Policy?) -> Bool {
-  present is some(given) and (given.polls > @policy.polls or given.drop_after > @policy.drop_after)
+fn SentKiss.is_released_by(self, present: Limit?) -> Bool {
+  present is some(given) and (given.polls > @limit.polls or given.drop_after > @limit.drop_after)
 }
 
-fn Kiss.has_lapsed(self, now: MonotonicTime) -> Bool { now >= @wait_ends + @policy.window }
+fn SentKiss.has_lapsed(self, now: MonotonicTime) -> Bool { now >= @wait_ends + @limit.window }
 
 // Whether this is a true summary, at `now`, of a client with that history.
 pub spec fn Pace.sums_up(self, history: History, now: Int) -> Bool {
@@ -57,18 +57,18 @@ pub spec fn Pace.sums_up(self, history: History, now: Int) -> Bool {
     and match history.kiss {
       none => if @latest_kiss is some(kiss) { kiss.is_settled and micros_of(kiss.wait_ends) <= now }
       some(promise) => @remembers(promise, history.is_dropped, now)
-        and promise.due <= now + max(history.longest_window, promise.policy.drop_for.micros())
+        and promise.due <= now + max(history.longest_window, promise.limit.drop_for.micros())
         and every later: Int {
           if later >= max(now, promise.due) {
-            history.answers_in_window(later) < promise.policy.polls
+            history.answers_in_window(later) < promise.limit.polls
           }
         }
     }
 }
 
 spec fn Pace.remembers(self, promise: Promise, is_last: Bool, now: Int) -> Bool {
-  kiss = @latest_kiss else return promise.due + promise.policy.window.micros() <= now
-  kiss.policy == promise.policy
+  kiss = @latest_kiss else return promise.due + promise.limit.window.micros() <= now
+  kiss.limit == promise.limit
     and micros_of(kiss.wait_ends) == promise.due
     and kiss.is_last == is_last
     and not kiss.is_settled
@@ -82,20 +82,20 @@ pub fn Pace.new() -> Pace {
   Pace {}
 }
 
-// The policy of a kiss that the client is still under, whatever has changed since.
-pub fn Pace.held_policy(self, now: MonotonicTime) -> Policy? {
+// The limit of a kiss that the client is still under, whatever has changed since.
+pub fn Pace.held_limit(self, now: MonotonicTime) -> Limit? {
   require now <= end_of_time
   claim every history: History {
-    if @sums_up(history, micros_of(now)) { result == history.policy_at(none, micros_of(now)) }
+    if @sums_up(history, micros_of(now)) { result == history.limit_at(none, micros_of(now)) }
   }
 
   kiss = try @latest_kiss
-  if kiss.is_settled or kiss.has_lapsed(now) { none } else { kiss.policy }
+  if kiss.is_settled or kiss.has_lapsed(now) { none } else { kiss.limit }
 }
 
-// `present` is the policy that the file and the options now give the client, or none if they refuse
-// it. The client goes by that, unless it's still under the policy of a kiss.
-pub fn Pace.poll(edit self, present: Policy?, now: MonotonicTime) -> Decision {
+// `present` is the limit that the file and the options now give the client, or none if they refuse
+// it. The client goes by that, unless it's still under the limit of a kiss.
+pub fn Pace.poll(edit self, present: Limit?, now: MonotonicTime) -> Decision {
   require now <= end_of_time
   spec at = micros_of(now)
   claim every history: History {
@@ -116,42 +116,42 @@ pub fn Pace.poll(edit self, present: Policy?, now: MonotonicTime) -> Decision {
 }
 
 // Answers a poll from a client that has no wait to sit out.
-fn Pace.decide(edit self, present: Policy?, now: MonotonicTime) -> Verdict {
+fn Pace.decide(edit self, present: Limit?, now: MonotonicTime) -> Verdict {
   require now <= end_of_time
 
-  policy = @held_policy(now) else present else return :refused
+  limit = @held_limit(now) else present else return :refused
   if @is_forgiven(now) { @ignored_kisses = 0 }
-  room_at = @answers.fewer_from(policy.polls)
+  room_at = @answers.fewer_from(limit.polls)
   if now < room_at {
-    prove @answers.count_at(micros_of(room_at) - 1) >= policy.polls
-    @latest_kiss = Kiss { policy, wait_ends: room_at }
+    prove @answers.count_at(micros_of(room_at) - 1) >= limit.polls
+    @latest_kiss = SentKiss { limit, wait_ends: room_at }
     return :kiss(room_at - now)
   }
 
-  @answers.add(now, now + policy.window)
+  @answers.add(now, now + limit.window)
   if edit @latest_kiss is some(kiss) { kiss.is_settled = true }
   :time
 }
 
 // Answers a poll that comes during the kiss's wait.
-fn Pace.ignore(edit self, kiss: Kiss, now: MonotonicTime) -> Verdict {
+fn Pace.ignore(edit self, kiss: SentKiss, now: MonotonicTime) -> Verdict {
   if kiss.is_last { return :silence }
-  if @ignored_kisses < kiss.policy.drop_after - 1 {
+  if @ignored_kisses < kiss.limit.drop_after - 1 {
     @ignored_kisses += 1
     return :kiss(kiss.wait_ends - now)
   }
 
   // The window may open later than a short drop would end.
-  wait_ends = max(kiss.wait_ends, now + kiss.policy.drop_for)
-  @latest_kiss = Kiss { policy: kiss.policy, wait_ends, is_last: true }
+  wait_ends = max(kiss.wait_ends, now + kiss.limit.drop_for)
+  @latest_kiss = SentKiss { limit: kiss.limit, wait_ends, is_last: true }
   @ignored_kisses = 0
   :last_kiss(wait_ends - now)
 }
 
 // Ends the kiss's wait early. The client's answers still count, so it may yet have to wait for
 // room.
-fn Pace.release(edit self, kiss: Kiss, now: MonotonicTime) {
-  @latest_kiss = Kiss { ..kiss, wait_ends: now, is_settled: true }
+fn Pace.release(edit self, kiss: SentKiss, now: MonotonicTime) {
+  @latest_kiss = SentKiss { ..kiss, wait_ends: now, is_settled: true }
   @ignored_kisses = 0
 }
 

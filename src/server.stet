@@ -7,7 +7,7 @@ import ./clients { Capacity, Clients }
 import ./event_log { EventLog }
 import ./limits { InForce, no_rule }
 import ./limits_file { Loaded }
-import ./pace { Decision, Patience, Period, Policy, Polls, Verdict }
+import ./pace { Decision, Patience, Period, Limit, Polls, Verdict }
 import ./wall_clock
 import ./wire
 
@@ -28,7 +28,7 @@ pub fn run(options: Options) {
   Options { listen, polls, window, drop_after, drop_for, max_clients, .. } = options
   path = options.limits?.path()
   file = path.map(given => limits_file.load(given))
-  var clients = Clients.new(Policy { polls, window, drop_after, drop_for }, max_clients)
+  var clients = Clients.new(Limit { polls, window, drop_after, drop_for }, max_clients)
   _serving = serving.begin()
   ignore_sighup()
   socket = net.listen_udp(listen.host, listen.port)

@@ -2,7 +2,7 @@ import fake_net { Network }
 import unix { FakeProcess }
 
 // Many clients at once, each at an address of its own.
-const policy = Policy { polls: 2, window: 10s, drop_after: 3, drop_for: 30s }
+const limit = Limit { polls: 2, window: 10s, drop_after: 3, drop_for: 30s }
 
 // What a client heard, and when. Silence is none.
 data Heard { at: MonotonicTime, reply: wire.Packet? }
@@ -39,7 +39,7 @@ fn answer_times(heard: [Heard]) -> List<MonotonicTime> {
 fn beside_server<R: Owned>(work: fn() -> R) -> R {
   socket = net.listen_udp("127.0.0.1", 123)
   tasks.cancel_when(work, () => {
-    var clients = Clients.new(policy, 3)
+    var clients = Clients.new(limit, 3)
     serve(socket, edit clients) catch e { panic("{e}") }
   })
 }
@@ -87,7 +87,7 @@ test "a receive that brings nothing doesn't stop the server, or give anyone a fr
     with fake_net, Process = FakeProcess {} {
   Network.set_faults(fake_net.no_faults)
   socket = net.listen_udp("127.0.0.1", 123)
-  var clients = Clients.new(policy, 3)
+  var clients = Clients.new(limit, 3)
   for _ in 0..2 {
     expect serve_one_request(socket, edit clients) is some(:time(..))
   }
@@ -98,7 +98,7 @@ test "a receive that brings nothing doesn't stop the server, or give anyone a fr
 
 test "a broken socket stops the server" with fake_net, Process = FakeProcess {} {
   socket = net.listen_udp("127.0.0.1", 123)
-  var clients = Clients.new(policy, 3)
+  var clients = Clients.new(limit, 3)
   Udp.receive.answer_next(each(:closed, :malformed))
   expect serve(socket, edit clients) fails SocketFailed {}
 }
@@ -108,7 +108,7 @@ test "a reply has a receive time and a transmit time of its own, to the nanoseco
     with fake_net, Process = FakeProcess {} {
   Network.set_faults(fake_net.no_faults)
   socket = net.listen_udp("127.0.0.1", 123)
-  var clients = Clients.new(policy, 3)
+  var clients = Clients.new(limit, 3)
 
   // If the clock is set back in between, the reply shows that, so that the client can discard it.
   (received, transmitted) = each((1001, 1002), (0, Int.max_value()), (1002, 1001))
@@ -121,7 +121,7 @@ test "a clock that's set before 1970 stops the server, and isn't sent"
     with fake_net, Process = FakeProcess {} {
   Network.set_faults(fake_net.no_faults)
   socket = net.listen_udp("127.0.0.1", 123)
-  var clients = Clients.new(policy, 3)
+  var clients = Clients.new(limit, 3)
   Process.read_clock.answer_next(-1)
   expect serve_one_request(socket, edit clients) fails wall_clock.OutOfRange {}
   expect Udp.reply never called
@@ -132,7 +132,7 @@ test "a request from [::]:0 isn't answered, and doesn't stop the server"
     with fake_net, Process = FakeProcess {} {
   Network.set_faults(fake_net.no_faults)
   socket = net.listen_udp("127.0.0.1", 123)
-  var clients = Clients.new(policy, 1), log = EventLog.new()
+  var clients = Clients.new(limit, 1), log = EventLog.new()
   answer(socket, edit clients, edit log, net.fake_sender([0; 16], 0), wire.encode(:request(7)))
   expect Udp.reply never called
   expect serve_one_request(socket, edit clients) is some(:time(..))
