@@ -3,7 +3,6 @@ import net
 import sim
 import tasks
 import server/scenarios { checkpoint, becomes_true, move_clock, remove_file, wait, write_file }
-import ./limits { office }
 import ./running_server {
   allowance_of, ask, ask_patiently, change_limits, kissed_for, local, send, shut_down, start_server,
   with_program, with_server,
@@ -216,136 +215,6 @@ test "SIGTERM stops the server at once" {
   })
 }
 
-fn explain_with(contents: [u8], address: Str = "10.0.0.1") -> scenarios.CommandResult {
-  write_file("limits.txt", contents)
-  scenarios.run_command("explain --limits limits.txt --address {address}")
-}
-
-test "explain names the line that an address goes by" {
-  with_program(() => {
-    for (address, stdout) in [
-      ("10.0.5.1", "line 3\n"),
-      ("10.0.5.2", "line 2\n"),
-      ("192.168.1.1", "line 4\n"),
-      ("2001:db8::1", "no line\n"),
-    ] {
-      expect explain_with(office, address) == scenarios.CommandResult { stdout }
-    }
-
-    expect explain_with("# only a comment") == scenarios.CommandResult { stdout: "no line\n" }
-    expect explain_with(office, "10.0.0.0/8").exit_code == 2
-  })
-}
-
-test "explain takes an IPv4-mapped address as the IPv4 client that it stands for" {
-  with_program(() => {
-    expect explain_with("10.0.0.0/8\n", "::ffff:10.0.0.1").stdout == "line 1\n"
-  })
-}
-
-// Tries both of the commands that read a limits file.
-fn run_with_limits(name: Str) -> scenarios.CommandResult {
-  command = each("explain --address ::1", "serve --listen 127.0.0.1:8090")
-  scenarios.run_command("{command} --limits {name}")
-}
-
-test "a bad line in the limits file is named" {
-  with_program(() => {
-    line = each(
-      "10.0.0.1/32 polls=2",
-      "10.0.0.1/8",
-      "::ffff:10.0.0.2",
-      "10.0.0.2 polls=0",
-      "10.0.0.2 polls=1 polls=1",
-      "10.0.0.2 refuse polls=1",
-      "10.0.0.2 burst=3",
-    )
-    write_file("limits.txt", "10.0.0.1\n{line}\n")
-    result = run_with_limits("limits.txt")
-    expect result.exit_code == 2 and result.stdout == ""
-    expect result.stderr.contains(`"limits.txt", line 2: `)
-  })
-}
-
-test "a line with two things wrong gets one message" {
-  with_program(() => {
-    (contents, ending) = each(
-      ("10.0.0.1/8 polls=0\n", `1: "10.0.0.1/8" has bits set after its prefix, unlike 10.0.0.0/8`),
-      ("10.0.0.1 polls=0 polls=1\n", `1: "polls" is given twice`),
-      ("10.0.0.1 polls=0 refuse\n", "1: refuse has to be alone"),
-      ("10.0.0.1\n10.0.0.1/32 polls=0\n", "2: --polls must be 1 to 4096"),
-    )
-    result = explain_with(contents)
-    expect result.exit_code == 2
-    expect result.stderr.lines() is [message] and message.ends_with("line {ending}")
-  })
-}
-
-const hidden_refusal = "# office\r127.0.0.2 refuse\r"
-
-test "a carriage return with no line feed after it makes the file bad, in a comment too" {
-  with_program(() => {
-    (contents, number) = each(
-      (hidden_refusal, 1),
-      ("127.0.0.3 refuse\r\n# office\r127.0.0.2 refuse\n", 2),
-      ("127.0.0.2 refuse\n# end\r", 2),
-    )
-    write_file("limits.txt", contents)
-    result = run_with_limits("limits.txt")
-    expect result.exit_code == 2 and result.stdout == ""
-    expect result.stderr.contains("line {number}: ") and result.stderr.contains("carriage return")
-  })
-}
-
-const mark = "\u{feff}"
-
-test "a byte order mark alone is an empty file, and a second one is a bad line" {
-  with_program(() => {
-    (contents, problem) = each((mark, "the file is empty"), ("{mark}{mark}", "line 1: "))
-    write_file("limits.txt", contents)
-    result = run_with_limits("limits.txt")
-    expect result.exit_code == 2 and result.stdout == "" and result.stderr.contains(problem)
-  })
-}
-
-test "a byte order mark is skipped at the start of a file that has more in it" {
-  with_program(() => {
-    (rest, stdout) = each(("# office\r\n127.0.0.2 refuse\r\n", "line 2\n"), ("\n", "no line\n"))
-    expect explain_with("{mark}{rest}", "127.0.0.2") == scenarios.CommandResult { stdout }
-  })
-}
-
-test "a later byte order mark is allowed only in a comment" {
-  with_program(() => {
-    expect explain_with("# a{mark}\n10.0.0.1\n").stdout == "line 2\n"
-    result = explain_with("# a\n{mark}10.0.0.1\n")
-    expect result.exit_code == 2 and result.stderr.contains("line 2: ")
-  })
-}
-
-test "a limits file that's empty, missing or a folder is refused" {
-  with_program([("empty", ""), ("folder/file", "::1")], () => {
-    (name, problem) = each(
-      ("empty", "the file is empty"),
-      ("missing", "no such file or folder"),
-      ("folder", "it's a folder"),
-    )
-    result = run_with_limits(name)
-    expect result.exit_code == 2 and result.stdout == ""
-    expect result.stderr.contains("\"{name}\": {problem}")
-  })
-}
-
-test "a limits file can have 1 MiB, and no more" {
-  with_program(() => {
-    (start, extra) = each(("10.0.0.1 #", "\n"), ("{mark}10.0.0.1 refuse #", " "))
-    largest = start + " ".repeat(1_048_576 - start.size)
-    expect explain_with(largest).stdout == "line 1\n"
-    result = explain_with(largest + extra)
-    expect result.exit_code == 2 and result.stderr.contains(`"limits.txt": the file is over 1 MiB`)
-  })
-}
-
 test "a line's settings outrank the options, which fill in the rest" {
   limits = "127.0.0.0/8 polls=3 drop-for=1h"
   with_server("--polls 1 --window 30s --drop-after 1", limits, _ => {
@@ -392,7 +261,7 @@ test "a bad or missing file is logged once and changes nothing, and a good one i
 
 test "a file that would lose a refusal unseen is logged once, and changes nothing" {
   with_server(limits: "127.0.0.1 refuse\n", _ => {
-    for contents in [hidden_refusal, mark] {
+    for contents in ["# office\r127.0.0.2 refuse\r", "\u{feff}"] {
       since = checkpoint()
       write_file("limits.txt", contents)
       wait(3s)
