@@ -1,12 +1,20 @@
 const two_in_ten = Limit { polls: 2, window: 10s, drop_after: 3, drop_for: 60s }
 const one_in_ten = Limit { ..two_in_ten, polls: 1 }
 
-// The verdicts for a new client that polls at each of these times.
-fn verdicts(limit: Limit, times: [Duration]) -> List<Verdict> {
+// The verdicts for a new client that polls at each of these times, under the limit beside it.
+fn verdicts_under(polls: [(Limit, Duration)]) -> List<Verdict> {
   start = Clock.monotonic()
   var pace = Pace.new(), all = List<Verdict>()
-  for time in times { all.push(pace.poll(limit, start + time).verdict) }
+  for (limit, time) in polls { all.push(pace.poll(limit, start + time).verdict) }
   all
+}
+
+fn under(limit: Limit, times: [Duration]) -> List<(Limit, Duration)> {
+  times.map(time => (limit, time))
+}
+
+fn verdicts(limit: Limit, times: [Duration]) -> List<Verdict> {
+  verdicts_under(under(limit, times))
 }
 
 test "the window slides, and a kiss names the exact wait" {
@@ -72,18 +80,6 @@ test "ignored kisses add up across windows, until a whole window passes without 
   expect verdicts(one_in_ten, two_ignored + [19s, 20s - 1us, 21s])[4..]
     == [:time, :kiss(9s + 1us), :last_kiss(60s)]
   expect verdicts(one_in_ten, two_ignored + [19s, 20s, 21s])[4..] == [:time, :kiss(9s), :kiss(8s)]
-}
-
-// The verdicts for a new client that polls at each of these times, under the limit beside it.
-fn verdicts_under(polls: [(Limit, Duration)]) -> List<Verdict> {
-  start = Clock.monotonic()
-  var pace = Pace.new(), all = List<Verdict>()
-  for (limit, time) in polls { all.push(pace.poll(limit, start + time).verdict) }
-  all
-}
-
-fn under(limit: Limit, times: [Duration]) -> List<(Limit, Duration)> {
-  times.map(time => (limit, time))
 }
 
 test "an answer counts for the window that it was sent under" {

@@ -1,8 +1,22 @@
 import fake_net { Network }
 import unix { FakeProcess }
 
-// Many clients at once, each at an address of its own.
+with fake_net, Process = FakeProcess {}
+
 const limit = Limit { polls: 2, window: 10s, drop_after: 3, drop_for: 30s }
+
+// The server's socket, on a network with no faults, and its empty table.
+fn new_server(max_clients: Capacity = 3) -> (net.Socket, Clients) {
+  Network.set_faults(fake_net.no_faults)
+  (net.listen_udp("127.0.0.1", 123), Clients.new(limit, max_clients))
+}
+
+// Sends a request from a new socket, and returns that.
+fn send_request(origin: wire.Timestamp) -> net.Socket {
+  :ok(socket) = Udp.connect("127.0.0.1", 123) else panic("no socket")
+  _ = Udp.write(socket, wire.encode(:request(origin)))
+  socket
+}
 
 // What a client heard, and when. Silence is none.
 data Heard { at: MonotonicTime, reply: wire.Packet? }
@@ -37,16 +51,14 @@ fn answer_times(heard: [Heard]) -> List<MonotonicTime> {
 
 // Runs the server with room for three clients.
 fn beside_server<R: Owned>(work: fn() -> R) -> R {
-  socket = net.listen_udp("127.0.0.1", 123)
+  (socket, empty) = new_server()
   tasks.cancel_when(work, () => {
-    var clients = Clients.new(limit, 3)
+    var clients = copy empty
     serve(socket, edit clients) catch e { panic("{e}") }
   })
 }
 
-test "misbehaving clients and a flood of forged senders don't disturb the others"
-    with fake_net, Process = FakeProcess {} {
-  Network.set_faults(fake_net.no_faults)
+test "misbehaving clients and a flood of forged senders don't disturb the others" {
   (polite, eager, rude, _) = beside_server(
     () => tasks.all(
       () => run_client("10.0.0.1", _ => 5s),
@@ -55,8 +67,7 @@ test "misbehaving clients and a flood of forged senders don't disturb the others
       () => for n in 0..100 {
         _ = tasks.sleep(1s)
         fake_net.at("10.1.0.{n}")
-        :ok(socket) = Udp.connect("127.0.0.1", 123) else panic("no socket")
-        _ = Udp.write(socket, wire.encode(:request(0)))
+        _ = send_request(0)
       },
     )
   )
@@ -75,19 +86,15 @@ test "misbehaving clients and a flood of forged senders don't disturb the others
 
 // Has the server answer one request that's already waiting, and returns the reply.
 fn serve_one_request(socket: net.Socket, edit clients: Clients) -> wire.Packet? {
-  :ok(client) = Udp.connect("127.0.0.1", 123) else panic("no socket")
-  _ = Udp.write(client, wire.encode(:request(7)))
+  client = send_request(7)
   tasks.limit_waits(1s, () => serve(socket, edit clients))
   var reply = List<u8>()
   _ = tasks.limit_waits(1s, () => Udp.receive(client, edit reply, 100))
   wire.decode(reply)
 }
 
-test "a receive that brings nothing doesn't stop the server, or give anyone a fresh allowance"
-    with fake_net, Process = FakeProcess {} {
-  Network.set_faults(fake_net.no_faults)
-  socket = net.listen_udp("127.0.0.1", 123)
-  var clients = Clients.new(limit, 3)
+test "a receive that brings nothing doesn't stop the server, or give anyone a fresh allowance" {
+  var (socket, clients) = new_server()
   for _ in 0..2 {
     expect serve_one_request(socket, edit clients) is some(:time(..))
   }
@@ -96,19 +103,15 @@ test "a receive that brings nothing doesn't stop the server, or give anyone a fr
   expect serve_one_request(socket, edit clients) is some(:kiss(..))
 }
 
-test "a broken socket stops the server" with fake_net, Process = FakeProcess {} {
-  socket = net.listen_udp("127.0.0.1", 123)
-  var clients = Clients.new(limit, 3)
+test "a broken socket stops the server" {
+  var (socket, clients) = new_server()
   Udp.receive.answer_next(each(:closed, :malformed))
   expect serve(socket, edit clients) fails SocketFailed {}
 }
 
 // The simulated clock stands still while the server works, so only a scripted one tells them apart.
-test "a reply has a receive time and a transmit time of its own, to the nanosecond"
-    with fake_net, Process = FakeProcess {} {
-  Network.set_faults(fake_net.no_faults)
-  socket = net.listen_udp("127.0.0.1", 123)
-  var clients = Clients.new(limit, 3)
+test "a reply has a receive time and a transmit time of its own, to the nanosecond" {
+  var (socket, clients) = new_server()
 
   // If the clock is set back in between, the reply shows that, so that the client can discard it.
   (received, transmitted) = each((1001, 1002), (0, Int.max_value()), (1002, 1001))
@@ -117,22 +120,17 @@ test "a reply has a receive time and a transmit time of its own, to the nanoseco
   expect Process.read_clock.calls.all(call => call.args.which is :wall)
 }
 
-test "a clock that's set before 1970 stops the server, and isn't sent"
-    with fake_net, Process = FakeProcess {} {
-  Network.set_faults(fake_net.no_faults)
-  socket = net.listen_udp("127.0.0.1", 123)
-  var clients = Clients.new(limit, 3)
+test "a clock that's set before 1970 stops the server, and isn't sent" {
+  var (socket, clients) = new_server()
   Process.read_clock.answer_next(-1)
   expect serve_one_request(socket, edit clients) fails wall_clock.OutOfRange {}
   expect Udp.reply never called
 }
 
 // Linux delivers an IPv6 datagram whose forged sender is all zeros, and std gives it no address.
-test "a request from [::]:0 isn't answered, and doesn't stop the server"
-    with fake_net, Process = FakeProcess {} {
-  Network.set_faults(fake_net.no_faults)
-  socket = net.listen_udp("127.0.0.1", 123)
-  var clients = Clients.new(limit, 1), log = EventLog.new()
+test "a request from [::]:0 isn't answered, and doesn't stop the server" {
+  var (socket, clients) = new_server(max_clients: 1)
+  var log = EventLog.new()
   answer(socket, edit clients, edit log, net.fake_sender([0; 16], 0), wire.encode(:request(7)))
   expect Udp.reply never called
   expect serve_one_request(socket, edit clients) is some(:time(..))
