@@ -1,7 +1,10 @@
 // How the running server answers, kisses and drops its clients.
 import tasks
 import server/scenarios { checkpoint, move_clock, wait }
-import ./running_server { ask, ask_patiently, kissed_for, local, send, with_server }
+import ./running_server {
+  allowance_of, ask, ask_patiently, kissed_for, local, send, start_server, with_program,
+  with_server,
+}
 import ./wire
 
 with scenarios
@@ -177,5 +180,15 @@ test "a refused address gets no reply and no place, and is logged 20 times in a 
     for _ in 0..50 { expect ask(local) is none }
     expect ask("other") is some(:time(..))
     expect since.log_lines() == List.filled(20, `"127.0.0.1" is refused by line 2 of the limits`)
+  })
+}
+
+// A real socket like this would be open on every interface, so no script has one.
+test "a socket for both IPv4 and IPv6 gives each client the lines of its own family" {
+  with_program([("limits.txt", "::/0 refuse\n")], () => {
+    server = start_server("--limits limits.txt --max-clients 1", listen: "[::]:8090")
+    expect scenarios.run_command("query --server [::1]:8090 --requests 1").exit_code == 1
+    expect allowance_of(local) == 8
+    expect server.stderr() == "\"::1\" is refused by line 1 of the limits\n"
   })
 }
