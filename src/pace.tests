@@ -139,3 +139,11 @@ test "a released client keeps its place for a window after its release, not afte
   expect not pace.is_quiet(start + 15s - 1us)
   expect pace.is_quiet(start + 15s)
 }
+
+test "a refusal releases nobody, and applies once the client's kiss is settled" {
+  start = Clock.monotonic()
+  var pace = Pace.new()
+  for _ in 0..2 { _ = pace.poll(one_in_ten, start) }
+  expect [1s, 10s, 10s].map(time => pace.poll(none, start + time).verdict)
+    == [:kiss(9s), :time, :refused]
+}
